@@ -1,0 +1,64 @@
+// Handles one connection: it reads each line, carries it out, and sends the reply.
+import net
+import shared_state { SharedState }
+import server/listener
+import ./plant { Plant }
+import ./protocol { Order, Poll, Refusal }
+import ./report
+
+pub shared port Shared = SharedState<Plant>
+
+const max_line_size = 1_024
+
+pub const options: listener.Options = listener.Options {
+  idle_timeout: 30m,  // An engineer may leave a terminal open between commands.
+  request_read_timeout: 30s,
+  shutdown_timeout: 4s,
+  files_per_connection: 0,
+}
+
+pub fn handle_connection(edit connection: listener.Connection) {
+  loop {
+    connection.mark_idle()  // A shutdown doesn't wait for a connection that is between requests.
+    line = connection.read_line(max_line_size)
+    if line.trim().is_empty() { continue }
+
+    reply = respond(line) catch Refusal(refusal) {
+      // The client may be speaking another protocol, so its later lines mustn't run as commands.
+      if refusal is :unknown { return connection.send("ERR unknown\n") }
+      "ERR {refusal.name}"
+    }
+
+    connection.send("{reply}\n")
+  }
+}
+
+fn respond(line: [u8]) -> Text {
+  match protocol.parse(line) {
+    :poll(poll) => shared_state.read(Shared, plant => answer(plant, poll))
+    :order(order) => {
+      shared_state.change(Shared, (plant, _) => obey(edit plant, order))
+      "OK"
+    }
+  }
+}
+
+fn answer(plant: Plant, poll: Poll) -> Text {
+  match poll {
+    :status => report.status(plant)
+  }
+}
+
+fn obey(edit plant: Plant, order: Order) {
+  match order {
+    :wind(speed) => plant.wind.blow(speed)
+  }
+}
+
+pub fn send_goodbye(socket: net.Conn, reason: listener.EndReason) {
+  match reason {
+    :full => _ = Net.write(socket, "ERR full\n")
+    :too_long => _ = Net.write(socket, "ERR long\n")
+    :draining | :idle | :stopped(_) | :closed | :aborted => {}
+  }
+}
