@@ -1,0 +1,31 @@
+// Divides the pump's flow among the loops.
+must only panic explicitly
+
+import ./oil { Flow }
+import ./share { share }
+
+// Returns each loop's flow, given the grams per second that the pump can supply.
+//
+// A loop with less than the safe flow collects nothing, so an even cut could darken the whole
+// field. Instead, as many loops as possible get the safe flow first, starting with those that want
+// the most. The rest is shared by what each still wants.
+pub fn divide(supply: Size, wants: [Flow]) -> List<Flow> {
+  claim result.size == wants.size
+  claim every i in 0..wants.size { result[i] <= wants[i] }
+
+  // No flow is made up, and none is held back while a loop wants it.
+  claim result.sum() == min(supply, wants.sum())
+
+  if wants.sum(want => i128(want)) <= supply { return copy wants }
+
+  var flows = List<Flow>.filled(wants.size, 0), left = supply
+  for i in List.filled_by(wants.size, i => i).sorted_by(i => -wants[i]) {
+    if flows[i] + oil.safe_flow <= wants[i] and left >= oil.safe_flow {
+      flows[i] += oil.safe_flow
+      left -= oil.safe_flow
+    }
+  }
+
+  extras = share(left, List.filled_by(wants.size, i => u32(wants[i] - flows[i])))
+  List.filled_by(wants.size, i => flows[i] + extras[i])
+}
