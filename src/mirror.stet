@@ -3,8 +3,7 @@ must only panic explicitly
 
 import ./oil { Flow }
 import ./pipe
-
-pub type Percent = Int where 0 <= it <= 100
+import ./units { Percent }
 
 // Direct sunshine in watts per square meter. The limit is a little more than there is in space.
 pub type Sunshine = Int where 0 <= it <= 1_400

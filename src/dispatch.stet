@@ -1,0 +1,57 @@
+// Decides where each second's heat goes: to steam, into the tanks, or back around the field.
+must only panic explicitly
+
+import ./salt { Tanks }
+
+// The steam that the engineers ask for, in kilowatts of heat.
+pub type Demand = Int where 0 <= it <= 10_000_000
+
+// The heat that the oil can give up before it returns to the field.
+pub data Offer {
+  kj: u32,
+  can_charge: Bool,  // Whether the oil is hot enough to make hot salt.
+}
+
+// In kilojoules.
+pub data Dispatch { oil_to_steam: u32, oil_to_salt: u32, salt_to_steam: u32 }
+
+// The oil refills the freeze reserve first, then makes steam, and then charges the tanks. The tanks
+// make up what steam still lacks.
+pub fn dispatch(edit tanks: Tanks, offer: Offer, demand: Demand) -> Dispatch {
+  spec steam = result.oil_to_steam + result.salt_to_steam
+
+  claim tanks.loops == old tanks.loops
+  claim tanks.stored_kj() == old tanks.stored_kj() + result.oil_to_salt - result.salt_to_steam
+  claim result.oil_to_steam + result.oil_to_salt <= offer.kj and steam <= demand
+  claim result.oil_to_salt == 0 or result.salt_to_steam == 0
+  claim offer.can_charge or result.oil_to_salt == 0
+
+  // **Reserve.** Whatever the demand, steam neither dips into the reserve nor lowers a short one.
+  claim tanks.hot_grams >= min(old tanks.hot_grams, 18_000_000 * tanks.loops)
+
+  // Steam only goes short once the oil is spent, and the tanks are giving all that they may.
+  claim if steam < demand {
+    result.oil_to_steam + result.oil_to_salt == offer.kj
+      and (tanks.spare_kj() == 0 or result.salt_to_steam == tanks.exchanger_kw())
+  }
+
+  // Hot oil only keeps its heat once the tanks are taking all that they can.
+  claim if offer.can_charge and result.oil_to_steam + result.oil_to_salt < offer.kj {
+    tanks.room_kj() == 0 or result.oil_to_salt == tanks.exchanger_kw()
+  }
+
+  offered = Int(offer.kj)
+  max_charge = if offer.can_charge { min(tanks.room_kj(), tanks.exchanger_kw()) } else { 0 }
+  refill = min(offered, min(tanks.shortfall_kj(), max_charge))
+  oil_to_steam = min(offered - refill, demand)
+  oil_to_salt = min(offered - oil_to_steam, max_charge)
+  salt_to_steam = min(demand - oil_to_steam, min(tanks.spare_kj(), tanks.exchanger_kw()))
+
+  tanks.drain_for_steam(salt_to_steam)
+  tanks.charge(oil_to_salt)
+  Dispatch {
+    oil_to_steam: u32(oil_to_steam),
+    oil_to_salt: u32(oil_to_salt),
+    salt_to_steam: u32(salt_to_steam),
+  }
+}

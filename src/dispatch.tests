@@ -1,0 +1,43 @@
+const full = 20_250_000
+
+// Dispatches from one loop's tanks, which hold `above_reserve` kJ more than their reserve. Returns
+// what went from oil to steam, from oil to salt, and from salt to steam.
+fn split(above_reserve: Int, offer: Offer, demand: Demand) -> (u32, u32, u32) {
+  var tanks = Tanks.new(1)
+  tanks.charge(max(above_reserve, 0))
+  _ = tanks.drain_for_protection(max(-above_reserve, 0))
+  done = dispatch(edit tanks, offer, demand)
+  expect tanks.hot_grams + tanks.cold_grams == 180_000_000
+  (done.oil_to_steam, done.oil_to_salt, done.salt_to_steam)
+}
+
+fn hot(kj: u32) -> Offer { Offer { kj, can_charge: true } }
+fn warm(kj: u32) -> Offer { Offer { kj, can_charge: false } }
+
+test "a surplus charges the tanks, as far as the oil's heat, the exchanger and the room allow" {
+  expect split(0, hot(1_000), 600) == (600, 400, 0)
+  expect split(0, warm(1_000), 600) == (600, 0, 0)
+  expect split(0, hot(2_500), 600) == (600, 1_500, 0)
+  expect split(full - 7, hot(1_000), 600) == (600, 7, 0)
+  expect split(full, hot(1_000), 0) == (0, 0, 0)
+}
+
+test "the tanks make up a lack of steam, down to the reserve" {
+  expect split(full, warm(100), 600) == (100, 0, 500)
+  expect split(full, warm(0), 9_000) == (0, 0, 1_500)
+  expect split(30, hot(100), 600) == (100, 0, 30)
+  expect split(each(0, -1, -2_250_000), warm(0), 600) == (0, 0, 0)
+}
+
+test "a short reserve is refilled before steam is made, if the oil is hot enough" {
+  expect split(-300, hot(1_000), 5_000) == (700, 300, 0)
+  expect split(-9_000, hot(1_000), 5_000) == (0, 1_000, 0)
+  expect split(-9_000, warm(1_000), 5_000) == (1_000, 0, 0)
+}
+
+test "freeze protection may spend the whole reserve" {
+  var tanks = Tanks.new(1)
+  expect tanks.drain_for_protection(2_249_990) == 2_249_990
+  expect tanks.drain_for_protection(25) == 10
+  expect (tanks.hot_grams, tanks.cold_grams) == (0, 180_000_000)
+}
