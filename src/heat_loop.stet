@@ -1,0 +1,67 @@
+// One loop of the field: a valve, and a pipe with four mirrors along it.
+must only panic explicitly
+
+import ./meters { Meters, plus }
+import ./mirror { Aim, Conditions, Sunshine }
+import ./oil { Flow }
+import ./pipe { Pipe, Position, mirror_count }
+import ./units { Percent }
+
+// What the engineers have set for one mirror.
+pub data Setting { sunshine: Sunshine = 0, order: Percent = 100 }
+
+pub data HeatLoop {
+  settings: [Setting; mirror_count],
+  valve: Percent = 100,  // The most that may pass, as a part of a loop's largest flow.
+  pipe: Pipe,
+}
+
+pub fn HeatLoop.new() -> HeatLoop {
+  HeatLoop { settings: [Setting {}; mirror_count], pipe: Pipe.new() }
+}
+
+// The flow that would bring the oil to its target in this sunshine, as far as the valve allows.
+// Even a dark loop wants the safe flow, so that its mirrors are ready when the sun comes out.
+pub fn HeatLoop.wanted_flow(self, is_windy: Bool) -> Flow {
+  claim result <= 120 * @valve
+  claim result >= min(120 * @valve, 2_000)
+
+  power = if is_windy {
+    0
+  } else {
+    @settings.sum(each => mirror.power(each.sunshine, each.order))
+  }
+
+  // Oil that returns hot has found no use for its heat, and more flow wouldn't find one.
+  inlet = min(@pipe.inlet(), oil.return_heat)
+  ideal = oil.flow_to_reach_target(inlet, u32(max(power - @pipe.loss(), 0)))
+  min(max(ideal, oil.safe_flow), oil.max_flow / 100 * @valve)
+}
+
+// An aim is worked out whenever it's needed and never stored, so it can't be out of date.
+pub fn HeatLoop.aim(self, at: Position, flow: Flow, is_windy: Bool) -> Aim {
+  claim if is_windy or flow < 2_000 { result.focus == 0 }
+  claim result.focus <= @settings[at].order
+
+  Setting { sunshine, order } = @settings[at]
+  mirror.aim(Conditions { sunshine, order, flow, is_windy, headroom: @pipe.headroom(at) })
+}
+
+// Aims each mirror, and gives the oil one second of its sunshine.
+pub fn HeatLoop.collect(edit self, flow: Flow, is_windy: Bool, edit tally: Meters) {
+  claim if is_windy or flow < 2_000 { @pipe.heat() == old @pipe.heat() }
+  claim @pipe.heat() - old @pipe.heat() == tally.absorbed() - old tally.absorbed()
+
+  for at in 0..mirror_count {
+    Setting { sunshine, order } = @settings[at]
+    aim = @aim(at, flow, is_windy)
+    @pipe.absorb(at, mirror.cell_gain(sunshine, aim.focus))
+
+    // The order is blamed for what it alone would spill, and the aim's reason for the rest.
+    offered = mirror.power(sunshine, 100)
+    ordered = mirror.power(sunshine, order)
+    tally.sunshine = plus(tally.sunshine, offered)
+    tally.spills.count(:order, offered - ordered)
+    tally.spills.count(aim.reason, ordered - mirror.power(sunshine, aim.focus))
+  }
+}

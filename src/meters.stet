@@ -1,0 +1,33 @@
+// Counts where the energy went, over one second or over the plant's life.
+must only panic explicitly
+
+import ./mirror { Reason }
+
+// A large field could pass an Int's limit within days of fast simulation.
+pub type Joules = i128 where it >= 0
+
+// The sunshine that was turned away, by the reason for it.
+pub data Spills { order: Joules = 0, wind: Joules = 0, flow: Joules = 0, heat: Joules = 0 }
+
+pub data Meters {
+  sunshine: Joules = 0,  // What the mirrors would have collected at full focus.
+  spills: Spills = Spills {},
+}
+
+// What reached the oil.
+pub spec fn Meters.absorbed(self) -> Int {
+  @sunshine - @spills.order - @spills.wind - @spills.flow - @spills.heat
+}
+
+pub fn Spills.count(edit self, reason: Reason, joules: Joules) {
+  match reason {
+    :order => @order = plus(@order, joules)
+    :wind => @wind = plus(@wind, joules)
+    :flow => @flow = plus(@flow, joules)
+    :heat => @heat = plus(@heat, joules)
+  }
+}
+
+pub fn plus(a: Joules, b: Joules) -> Joules {
+  a.checked_add(b) else panic("no run is long enough to fill a meter")
+}
