@@ -12,6 +12,7 @@ pub data Spills { order: Joules = 0, wind: Joules = 0, flow: Joules = 0, heat: J
 pub data Meters {
   sunshine: Joules = 0,  // What the mirrors would have collected at full focus.
   spills: Spills = Spills {},
+  lost: Joules = 0,  // To the air.
 }
 
 // What reached the oil.

@@ -1,0 +1,106 @@
+// The loops, which are fed side by side from one pump.
+must only panic explicitly
+
+import ./heat_loop { HeatLoop }
+import ./meters { Meters, plus }
+import ./oil { Flow }
+import ./pump
+import ./share { share }
+import ./units { LoopCount, Percent }
+
+// A little less than a loop can take, so that the brightest sun calls for some balancing.
+const pump_flow_per_loop = 11_000
+
+pub data Field {
+  loops: List<HeatLoop>,
+  pump: Percent = 100,  // How much of the pump's full flow is available.
+} where 1 <= loops.size <= 1_000
+
+// The loops' oil for one second, after it has mixed.
+pub data Stream { grams: u32, joules: Size } where joules <= oil.max_joules_per_gram * Int(grams)
+
+pub fn Field.new(loops: LoopCount) -> Field {
+  claim result.loops.size == loops
+
+  Field { loops: List.filled(loops, HeatLoop.new()) }
+}
+
+// The joules in all of the oil.
+pub fn Field.heat(self) -> i128 {
+  claim result == @loops.sum(each => each.pipe.heat())
+
+  @loops.sum(each => i128(each.pipe.heat()))
+}
+
+// Each loop's flow for the coming second.
+pub fn Field.flows(self, is_windy: Bool) -> List<Flow> {
+  claim result.size == @loops.size
+
+  // **Flow.** No loop gets more than its valve passes, nor all of them more than the pump gives.
+  claim every i, each in @loops { result[i] <= 120 * each.valve }
+  claim result.sum() <= 110 * @pump * @loops.size
+
+  supply = pump_flow_per_loop / 100 * @pump * @loops.size
+  pump.divide(supply, @loops.map(each => each.wanted_flow(is_windy)))
+}
+
+// Gives every loop one second of sunshine.
+pub fn Field.collect(edit self, flows: [Flow], is_windy: Bool, edit tally: Meters) {
+  require flows.size == @loops.size
+  claim @loops.size == old @loops.size
+  claim @heat() - old @heat() == tally.absorbed() - old tally.absorbed()
+  claim every i in 0..flows.size {
+    if is_windy or flows[i] < 2_000 { @loops[i].pipe.heat() == (old @loops)[i].pipe.heat() }
+  }
+
+  for i in 0..flows.size { @loops[i].collect(flows[i], is_windy, edit tally) }
+}
+
+spec fn outflow_of_first(count: Int, loops: [HeatLoop], flows: [Flow]) -> Int {
+  if count <= 0 or count > loops.size or count > flows.size { return 0 }
+  outflow_of_first(count - 1, loops, flows) + loops[count - 1].pipe.outflow(flows[count - 1])
+}
+
+// The oil that `circulate` will push out of the loops.
+pub fn Field.outflow(self, flows: [Flow]) -> Stream {
+  require flows.size == @loops.size
+  claim result.grams == flows.sum()
+  claim result.joules == outflow_of_first(flows.size, @loops, flows)
+
+  var grams = 0, joules = 0
+  for i, flow in flows {
+    invariant joules == outflow_of_first(i, @loops, flows)
+
+    grams += flow
+    joules += @loops[i].pipe.outflow(flow)
+  }
+
+  Stream { grams: u32(grams), joules }
+}
+
+// Moves the oil along for one second. What left the loops comes back to them, mixed, with
+// `returned` joules. Returns the kilojoules that heat tracing took.
+pub fn Field.circulate(edit self, flows: [Flow], returned: Size, edit tally: Meters) -> Size {
+  require flows.size == @loops.size
+  require returned <= @outflow(flows).joules
+  claim @loops.size == old @loops.size
+  claim @heat() - old @heat()
+    == returned - (old self).outflow(flows).joules - (tally.lost - old tally.lost) + 1_000 * result
+
+  inflows = share(returned, flows.map(flow => u32(oil.max_joules_per_gram * flow)))
+  var tracing_kj = 0
+  for i, flow in flows {
+    invariant every later in i..flows.size { @loops[later] == (old @loops)[later] }
+    invariant @loops.sum(each => each.pipe.heat()) - (old @loops).sum(each => each.pipe.heat())
+      == inflows[..i].sum()
+        - outflow_of_first(i, old @loops, flows)
+        - (tally.lost - old tally.lost)
+        + 1_000 * tracing_kj
+
+    upkeep = @loops[i].pipe.circulate(flow, inflows[i])
+    tally.lost = plus(tally.lost, upkeep.lost_joules)
+    tracing_kj += upkeep.tracing_kj
+  }
+
+  tracing_kj
+}
