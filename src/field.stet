@@ -1,6 +1,7 @@
 // The loops, which are fed side by side from one pump.
 must only panic explicitly
 
+import ./dispatch { Offer }
 import ./heat_loop { HeatLoop }
 import ./meters { Meters, plus }
 import ./oil { Flow }
@@ -18,6 +19,18 @@ pub data Field {
 
 // The loops' oil for one second, after it has mixed.
 pub data Stream { grams: u32, joules: Size } where joules <= oil.max_joules_per_gram * Int(grams)
+
+// The heat that the stream holds above its return temperature.
+pub fn Stream.offer(self) -> Offer {
+  // Freeze protection only warms oil to 60 °C, and steam never cools it below 300 °C.
+  claim result.kj == 0 or @joules - 1_000 * result.kj >= 300 * 24 * @grams / 10
+
+  grams = Int(@grams)
+  Offer {
+    kj: u32(max(@joules - oil.return_joules_per_gram * grams, 0) / 1_000),
+    can_charge: @joules >= oil.charging_joules_per_gram * grams,
+  }
+}
 
 pub fn Field.new(loops: LoopCount) -> Field {
   claim result.loops.size == loops
@@ -80,7 +93,7 @@ pub fn Field.outflow(self, flows: [Flow]) -> Stream {
 
 // Moves the oil along for one second. What left the loops comes back to them, mixed, with
 // `returned` joules. Returns the kilojoules that heat tracing took.
-pub fn Field.circulate(edit self, flows: [Flow], returned: Size, edit tally: Meters) -> Size {
+pub fn Field.circulate(edit self, flows: [Flow], returned: Size, edit tally: Meters) -> u32 {
   require flows.size == @loops.size
   require returned <= @outflow(flows).joules
   claim @loops.size == old @loops.size
@@ -102,5 +115,5 @@ pub fn Field.circulate(edit self, flows: [Flow], returned: Size, edit tally: Met
     tracing_kj += upkeep.tracing_kj
   }
 
-  tracing_kj
+  u32(tracing_kj)
 }

@@ -1,4 +1,4 @@
-// trough --listen HOST:PORT
+// trough --listen HOST:PORT [--loops N]
 //
 // Serves a simulated solar field. README.md describes the protocol.
 must only panic explicitly
@@ -10,15 +10,17 @@ import tasks
 import server/listener
 import ./plant { Plant }
 import ./talk { Shared }
+import ./units { LoopCount }
 
 data Options is cli.Cli {
-  listen: net.Address,  // where clients connect
+  listen: net.Address,   // where clients connect
+  loops: LoopCount = 8,  // how many loops the field has
 }
 
 // The exit code is 2 for a bad option, and 1 for any other failure.
 fn main() {
-  Options { listen: address } = cli.read<Options>("trough")
-  with Shared = shared_state.new(Plant.new()) {
+  Options { listen: address, loops } = cli.read<Options>("trough")
+  with Shared = shared_state.new(Plant.new(loops)) {
     has_listened = listener.serve(
       address.host,
       address.port,

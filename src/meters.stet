@@ -12,12 +12,33 @@ pub data Spills { order: Joules = 0, wind: Joules = 0, flow: Joules = 0, heat: J
 pub data Meters {
   sunshine: Joules = 0,  // What the mirrors would have collected at full focus.
   spills: Spills = Spills {},
-  lost: Joules = 0,  // To the air.
+  lost: Joules = 0,        // To the air.
+  delivered: Joules = 0,   // As steam, from the oil or the salt.
+  unmet: Joules = 0,       // The demand that wasn't delivered.
+  charged: Joules = 0,     // Into the salt.
+  drained: Joules = 0,     // Out of the salt, for steam.
+  protection: Joules = 0,  // Out of the salt, to prevent freezing.
+  heater: Joules = 0,      // From the backup heater, to prevent freezing once the hot salt is gone.
 }
 
 // What reached the oil.
 pub spec fn Meters.absorbed(self) -> Int {
   @sunshine - @spills.order - @spills.wind - @spills.flow - @spills.heat
+}
+
+pub fn Meters.add(edit self, more: Meters) {
+  @sunshine = plus(@sunshine, more.sunshine)
+  @spills.count(:order, more.spills.order)
+  @spills.count(:wind, more.spills.wind)
+  @spills.count(:flow, more.spills.flow)
+  @spills.count(:heat, more.spills.heat)
+  @lost = plus(@lost, more.lost)
+  @delivered = plus(@delivered, more.delivered)
+  @unmet = plus(@unmet, more.unmet)
+  @charged = plus(@charged, more.charged)
+  @drained = plus(@drained, more.drained)
+  @protection = plus(@protection, more.protection)
+  @heater = plus(@heater, more.heater)
 }
 
 pub fn Spills.count(edit self, reason: Reason, joules: Joules) {

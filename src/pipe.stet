@@ -16,7 +16,7 @@ pub type Position = Int where 0 <= it < mirror_count
 pub type Pipe { pub readonly cells: [Heat; cell_count] }
 
 // What one second cost a pipe.
-pub data Upkeep { lost_joules: u32, tracing_kj: u32 }
+pub data Upkeep { lost_joules: u32, tracing_kj: u16 }
 
 pub fn Pipe.new() -> Pipe { Pipe { cells: [starting_heat; cell_count] } }
 
@@ -64,6 +64,8 @@ pub fn Pipe.circulate(edit self, flow: Flow, inflow: Int) -> Upkeep {
 
   var arriving = inflow, lost = 0, tracing = 0
   for i in 0..cell_count {
+    invariant 0 <= tracing <= 2_000 * i
+
     heat = @cells[i]
     leaving = oil.carried(heat, flow)
     loss = cell_loss(heat)
@@ -76,7 +78,7 @@ pub fn Pipe.circulate(edit self, flow: Flow, inflow: Int) -> Upkeep {
     tracing += added
   }
 
-  Upkeep { lost_joules: u32(lost), tracing_kj: u32(tracing) }
+  Upkeep { lost_joules: u32(lost), tracing_kj: u16(tracing) }
 }
 
 const max_cell_loss = 11_000

@@ -1,6 +1,89 @@
 // The whole plant, which is the state that all connections share.
+must only panic explicitly
+
+import ./dispatch { Demand, dispatch }
+import ./field { Field }
+import ./meters { Meters, plus }
+import ./oil { Flow }
+import ./salt { Tanks }
+import ./units { LoopCount }
 import ./wind { Wind }
 
-pub type Plant { pub wind: Wind }
+pub type Plant {
+  pub wind: Wind,
+  pub demand: Demand = 0,
+  pub readonly field: Field,
+  pub readonly tanks: Tanks,
+  pub readonly seconds: Size = 0,
+  pub readonly last_second: Meters = Meters {},
+  pub readonly total: Meters = Meters {},
+  pub readonly starting_heat: i128,  // The joules that were in the oil and the salt at first.
+}
+  // **Energy.** What came in and didn't go out is still in the oil or the salt.
+  claim @field.heat() + 1_000 * @tanks.stored_kj() - @starting_heat
+    == @total.absorbed() + @total.heater - @total.delivered - @total.lost
+  claim every method { @starting_heat == old @starting_heat }
 
-pub fn Plant.new() -> Plant { Plant { wind: Wind.calm() } }
+  // The tanks' own account adds up too.
+  claim 1_000 * (@tanks.stored_kj() - @tanks.reserve_kj())
+    == @total.charged - @total.drained - @total.protection
+
+  // **Salt.** The tanks are never swapped for others.
+  claim every method {
+    @tanks.hot_grams + @tanks.cold_grams == old @tanks.hot_grams + old @tanks.cold_grams
+  }
+
+pub fn Plant.new(loops: LoopCount) -> Plant {
+  field = Field.new(loops)
+  tanks = Tanks.new(loops)
+  starting_heat = field.heat() + joules(tanks.stored_kj())
+  Plant { wind: Wind.calm(), field, tanks, starting_heat }
+}
+
+// Each loop's flow for the coming second.
+pub fn Plant.flows(self) -> List<Flow> { @field.flows(@wind.is_high) }
+
+// Simulates one second.
+pub fn Plant.tick(edit self) {
+  // **Wind.** In a high wind, no sunshine reaches the oil.
+  claim if old @wind.speed >= 14 { @total.absorbed() == old @total.absorbed() }
+
+  // **Reserve.** The tanks never end up under their reserve, or further under it, by more than what
+  // freeze protection took.
+  claim @tanks.stored_kj() * 1_000 + @last_second.protection
+    >= min(old @tanks.stored_kj(), @tanks.reserve_kj()) * 1_000
+
+  claim @last_second.delivered + @last_second.unmet == 1_000 * @demand
+  claim @last_second.heater == 0 or @tanks.hot_grams == 0
+  claim @seconds == old @seconds + 1
+
+  flows = @flows()
+  var second = Meters {}
+  @field.collect(flows, @wind.is_high, edit second)
+
+  stream = @field.outflow(flows)
+  used = dispatch(edit @tanks, stream.offer(), @demand)
+  second.delivered = joules(Int(used.oil_to_steam) + used.salt_to_steam)
+  second.unmet = joules(@demand) - second.delivered
+  second.charged = joules(used.oil_to_salt)
+  second.drained = joules(used.salt_to_steam)
+
+  returned = stream.joules - 1_000 * (Int(used.oil_to_steam) + used.oil_to_salt)
+  tracing_kj = @field.circulate(flows, returned, edit second)
+  prevent_freezing(edit @tanks, tracing_kj, edit second)
+
+  @last_second = second
+  @total.add(second)
+  @seconds += 1
+}
+
+// Pays for the pipes' heat tracing and the tanks' leak, from the hot salt while there is any.
+fn prevent_freezing(edit tanks: Tanks, tracing_kj: u32, edit second: Meters) {
+  needed_kj = tanks.leak_kw() + tracing_kj
+  from_salt_kj = tanks.drain_for_protection(needed_kj)
+  second.lost = plus(second.lost, joules(tanks.leak_kw()))
+  second.protection = joules(from_salt_kj)
+  second.heater = joules(needed_kj - from_salt_kj)
+}
+
+fn joules(kj: Size) -> meters.Joules { i128(kj) * 1_000 }

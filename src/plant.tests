@@ -1,0 +1,69 @@
+import ./heat_loop { Setting }
+
+const hour = 3_600
+
+fn Plant.run(edit self, seconds: Int) {
+  for _ in 0..seconds { @tick() }
+}
+
+fn Plant.shine(edit self, sunshine: Int) {
+  for edit each in @field.loops { each.settings = [Setting { sunshine }; 4] }
+}
+
+fn plant_after(seconds: Int, sunshine: Int, demand: Demand) -> Plant {
+  var plant = Plant.new(1)
+  plant.demand = demand
+  plant.shine(sunshine)
+  plant.run(seconds)
+  plant
+}
+
+test "in steady sun, the demand is met and the surplus is stored" {
+  last = plant_after(hour, sunshine: 1_000, demand: 1_000).last_second
+  expect (last.sunshine, last.delivered, last.unmet) == (2_400_000, 1_000_000, 0)
+  expect last.spills == meters.Spills {}
+  expect (last.sunshine - last.delivered - last.charged - last.lost + 4_000).abs() < 2_000
+}
+
+test "with full tanks, the surplus is spilled, and steam still follows a rise in demand" {
+  var plant = plant_after(7 * hour, sunshine: 1_000, demand: 1_000)
+  expect plant.tanks.room_kj() == plant.tanks.leak_kw()
+  expect plant.last_second.delivered == 1_000_000
+  expect 1_200_000 < plant.last_second.spills.heat < 1_300_000
+
+  unmet = plant.total.unmet
+  plant.demand = 2_200
+  plant.run(hour)
+  expect plant.total.unmet == unmet
+  expect plant.last_second.spills.heat < 100_000
+}
+
+test "after sunset the tanks make steam, and stop at the reserve" {
+  var plant = plant_after(2 * hour, sunshine: 1_000, demand: 1_000)
+  plant.shine(0)
+  plant.run(hour)
+  expect plant.last_second.drained == 1_000_000
+
+  plant.run(2 * hour)
+  expect (plant.last_second.delivered, plant.last_second.unmet) == (0, 1_000_000)
+  expect 0 < plant.tanks.shortfall_kj() < 2 * hour * plant.tanks.leak_kw()
+}
+
+test "the reserve protects a dark plant for two days, and then the backup heater does" {
+  var plant = plant_after(48 * hour, sunshine: 0, demand: 5_000)
+  expect plant.total.heater == 0
+
+  plant.run(24 * hour)
+  expect plant.tanks.hot_grams == 0 and plant.last_second.heater > 0
+  expect plant.total.protection == 2_250_000_000
+  expect plant.total.delivered == 0
+  expect oil.temperature(plant.field.loops[0].pipe.outlet()) == 600
+}
+
+test "a short reserve is refilled even if steam could use all of the sunshine" {
+  var plant = plant_after(24 * hour, sunshine: 0, demand: 5_000)
+  plant.shine(each(300, 900))
+  plant.run(2 * hour)
+  expect plant.tanks.shortfall_kj() == plant.tanks.leak_kw()
+  expect plant.last_second.delivered > 0
+}
