@@ -2,7 +2,7 @@
 must only panic explicitly
 
 import ./dispatch { Offer }
-import ./heat_loop { HeatLoop }
+import ./heat_loop { Adjustment, HeatLoop }
 import ./meters { Meters, plus }
 import ./oil { Flow }
 import ./pump
@@ -16,6 +16,11 @@ pub data Field {
   loops: List<HeatLoop>,
   pump: Percent = 100,  // How much of the pump's full flow is available.
 } where 1 <= loops.size <= 1_000
+
+// Some of the loops, by index. A span includes both of its ends.
+pub type Selection = all | span(first: Size, last: Size)
+
+pub data NoSuchLoop {}
 
 // The loops' oil for one second, after it has mixed.
 pub data Stream { grams: u32, joules: Size } where joules <= oil.max_joules_per_gram * Int(grams)
@@ -43,6 +48,23 @@ pub fn Field.heat(self) -> i128 {
   claim result == @loops.sum(each => each.pipe.heat())
 
   @loops.sum(each => i128(each.pipe.heat()))
+}
+
+// The indexes from the first of the selected loops to just past the last.
+pub fn Field.bounds(self, selection: Selection) -> (Size, Size) {
+  claim if succeeds { result.1 <= @loops.size }
+
+  match selection {
+    :all => (0, @loops.size)
+    :span(first, last) => if last < @loops.size { (first, last + 1) } else { fail NoSuchLoop {} }
+  }
+}
+
+pub fn Field.adjust(edit self, selection: Selection, adjustment: Adjustment) {
+  claim @heat() == old @heat()
+
+  (start, end) = @bounds(selection)
+  for i in start..end { @loops[i].adjust(adjustment) }
 }
 
 // Each loop's flow for the coming second.

@@ -10,6 +10,12 @@ import ./units { Percent }
 // What the engineers have set for one mirror.
 pub data Setting { sunshine: Sunshine = 0, order: Percent = 100 }
 
+// A change that the engineers can make to a loop. With no position, it's for all four mirrors.
+pub type Adjustment =
+  | sunshine(at: Position?, sunshine: Sunshine)
+  | order(at: Position?, order: Percent)
+  | valve(Percent)
+
 pub data HeatLoop {
   settings: [Setting; mirror_count],
   valve: Percent = 100,  // The most that may pass, as a part of a loop's largest flow.
@@ -18,6 +24,20 @@ pub data HeatLoop {
 
 pub fn HeatLoop.new() -> HeatLoop {
   HeatLoop { settings: [Setting {}; mirror_count], pipe: Pipe.new() }
+}
+
+pub fn HeatLoop.adjust(edit self, adjustment: Adjustment) {
+  claim @pipe == old @pipe
+
+  match adjustment {
+    :sunshine(at, sunshine) => for i in positions(at) { @settings[i].sunshine = sunshine }
+    :order(at, order) => for i in positions(at) { @settings[i].order = order }
+    :valve(opening) => @valve = opening
+  }
+}
+
+fn positions(at: Position?) -> List<Position> {
+  if at is some(position) { [position] } else { [0, 1, 2, 3] }
 }
 
 // The flow that would bring the oil to its target in this sunshine, as far as the valve allows.

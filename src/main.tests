@@ -4,7 +4,7 @@ import server/scenarios { checkpoint, send_sigterm, write_bytes }
 with scenarios
 
 fn with_server(scenario: fn()) {
-  scenarios.run(main, settings: ["--listen", "127.0.0.1:8090"], scenario)
+  scenarios.run(main, settings: ["--listen", "127.0.0.1:8090", "--loops", "3"], scenario)
 }
 
 // Sends a request on the named connection, which stays open, and returns the reply.
@@ -23,6 +23,48 @@ fn reading(reply: Str, name: Str) -> Text {
 
 fn status(name: Str) -> Text { reading(send("poller", "STATUS"), name) }
 
+fn order(requests: [Str]) {
+  for request in requests { expect send("engineer", request) == "OK" }
+}
+
+// One reading from each loop.
+fn loops(name: Str) -> List<Text> {
+  send("poller", "LOOPS").lines()[1..].map(line => reading(line, name))
+}
+
+test "sunshine and orders go to all loops, a span, one loop or one mirror" {
+  with_server(() => {
+    order(["SUN all 900", "SUN 2-3 500", "SUN 3.2 0", "STOW 1", "TRACK 1-2.4 30", "TRACK 1.1"])
+    expect loops("sun_wm2") == ["900,900,900,900", "500,500,500,500", "500,0,500,500"]
+    expect loops("focus") == ["100,0,0,30", "100,100,100,30", "100,100,100,100"]
+    expect send("a", "LOOPS 3")
+      == "OK 1\nloop=3 valve=100 flow_kgs=2.000 oil_c=200.0,200.0,200.0,200.0 sun_wm2=500,0,500,500 order=100,100,100,100 focus=100,100,100,100 why=order,order,order,order"
+  })
+}
+
+test "high wind stows every mirror at once, and orders wait until it drops" {
+  with_server(() => {
+    order(["SUN all 900", "WIND 14", "TRACK all", "TRACK 2 50"])
+    expect loops("focus") == ["0,0,0,0", "0,0,0,0", "0,0,0,0"]
+    expect loops("why")[0] == "wind,wind,wind,wind"
+
+    order(["WIND 10"])
+    expect loops("focus") == ["100,100,100,100", "50,50,50,50", "100,100,100,100"]
+  })
+}
+
+test "a loop that loses its flow turns its mirrors away at once" {
+  with_server(() => {
+    order(["SUN all 900", "VALVE 1 16", "VALVE 2 17"])
+    expect loops("flow_kgs")[..2] == ["1.920", "2.040"]
+    expect loops("focus") == ["0,0,0,0", "100,100,100,100", "100,100,100,100"]
+
+    order(["PUMP 7"])
+    expect loops("focus") == ["0,0,0,0", "0,0,0,0", "100,100,100,100"]
+    expect loops("why")[1] == "flow,flow,flow,flow"
+  })
+}
+
 test "the wind is high from 14 m/s until it has dropped to 10" {
   with_server(() => {
     for (speed, is_high) in [(13, "no"), (14, "yes"), (11, "yes"), (10, "no"), (13, "no")] {
@@ -35,7 +77,7 @@ test "the wind is high from 14 m/s until it has dropped to 10" {
 
 test "a refused request is told why, and changes nothing" {
   with_server(() => {
-    before = send("a", "STATUS")
+    before = (send("a", "STATUS"), send("a", "LOOPS"))
     for (request, refusal) in [
       ("STATUS now", "args"),
       ("WIND", "args"),
@@ -43,11 +85,25 @@ test "a refused request is told why, and changes nothing" {
       ("WIND 151", "bad"),
       ("WIND 1.5", "bad"),
       ("WIND 99999999999999999999", "bad"),
+      ("SUN 900", "args"),
+      ("SUN all 1401", "bad"),
+      ("SUN 0 900", "bad"),
+      ("SUN 3-2 900", "bad"),
+      ("SUN 1- 900", "bad"),
+      ("SUN 2-4 900", "missing"),
+      ("STOW 1.0", "bad"),
+      ("STOW 1.5", "bad"),
+      ("TRACK all 101", "bad"),
+      ("VALVE 1.1 0", "bad"),
+      ("VALVE 4 0", "missing"),
+      ("PUMP 101", "bad"),
+      ("LOOPS 4", "missing"),
+      ("LOOPS 9223372036854775807", "bad"),
     ] {
       expect send("a", request) == "ERR {refusal}"
     }
 
-    expect send("a", "STATUS") == before
+    expect (send("a", "STATUS"), send("a", "LOOPS")) == before
   })
 }
 

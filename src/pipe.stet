@@ -23,6 +23,9 @@ pub fn Pipe.new() -> Pipe { Pipe { cells: [starting_heat; cell_count] } }
 pub fn Pipe.inlet(self) -> Heat { @cells[0] }
 pub fn Pipe.outlet(self) -> Heat { @cells[cell_count - 1] }
 
+// The last cell under a mirror.
+pub fn Pipe.leaving(self, mirror: Position) -> Heat { @cells[(mirror + 1) * cells_per_mirror - 1] }
+
 // The joules that the pipe holds.
 pub fn Pipe.heat(self) -> Int { @cells.sum() }
 

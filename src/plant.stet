@@ -2,11 +2,12 @@
 must only panic explicitly
 
 import ./dispatch { Demand, dispatch }
-import ./field { Field }
+import ./field { Field, Selection }
+import ./heat_loop { Adjustment }
 import ./meters { Meters, plus }
 import ./oil { Flow }
 import ./salt { Tanks }
-import ./units { LoopCount }
+import ./units { LoopCount, Percent }
 import ./wind { Wind }
 
 pub type Plant {
@@ -39,6 +40,12 @@ pub fn Plant.new(loops: LoopCount) -> Plant {
   starting_heat = field.heat() + joules(tanks.stored_kj())
   Plant { wind: Wind.calm(), field, tanks, starting_heat }
 }
+
+pub fn Plant.adjust(edit self, selection: Selection, adjustment: Adjustment) {
+  @field.adjust(selection, adjustment)
+}
+
+pub fn Plant.limit_pump(edit self, available: Percent) { @field.pump = available }
 
 // Each loop's flow for the coming second.
 pub fn Plant.flows(self) -> List<Flow> { @field.flows(@wind.is_high) }

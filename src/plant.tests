@@ -1,14 +1,10 @@
-import ./heat_loop { Setting }
-
 const hour = 3_600
 
 fn Plant.run(edit self, seconds: Int) {
   for _ in 0..seconds { @tick() }
 }
 
-fn Plant.shine(edit self, sunshine: Int) {
-  for edit each in @field.loops { each.settings = [Setting { sunshine }; 4] }
-}
+fn Plant.shine(edit self, sunshine: Int) { @adjust(:all, :sunshine(none, sunshine)) }
 
 fn plant_after(seconds: Int, sunshine: Int, demand: Demand) -> Plant {
   var plant = Plant.new(1)

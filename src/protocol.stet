@@ -1,11 +1,16 @@
 // Parses a line into a request. README.md lists the commands.
+import ./field { Selection }
+import ./heat_loop { Adjustment }
+import ./mirror { Sunshine }
+import ./pipe { Position }
+import ./units { Percent }
 import ./wind
 
 pub type Request = poll(Poll) | order(Order)
 
-pub type Poll = | status
+pub type Poll = status | loops(Selection)
 
-pub type Order = | wind(wind.Speed)
+pub type Order = wind(wind.Speed) | pump(Percent) | adjust(Selection, Adjustment)
 
 // Why a request was refused. The client gets "ERR" and the case's name.
 pub type Refusal =
@@ -17,12 +22,53 @@ pub fn parse(line: [u8]) -> Request {
   text = (line.utf8() else fail Refusal.unknown).upper_ascii()
   match text.words().list()[..] {
     ["STATUS"] => :poll(:status)
+    ["LOOPS"] => :poll(:loops(:all))
+    ["LOOPS", which] => :poll(:loops(loops(which)))
+    ["SUN", which, amount] => {
+      (selection, at) = mirrors(which)
+      sunshine = Sunshine.of(number(amount)) else fail Refusal.bad
+      :order(:adjust(selection, :sunshine(at, sunshine)))
+    }
     ["WIND", speed] => :order(:wind(wind.Speed.of(number(speed)) else fail Refusal.bad))
+    ["TRACK", which] => track(which, 100)
+    ["TRACK", which, focus] => track(which, percent(focus))
+    ["STOW", which] => track(which, 0)
+    ["VALVE", which, opening] => :order(:adjust(loops(which), :valve(percent(opening))))
+    ["PUMP", available] => :order(:pump(percent(available)))
     [word, ..] if is_command(word) => fail Refusal.args
     else => fail Refusal.unknown
   }
 }
 
-fn is_command(word: Str) -> Bool { word is "STATUS" | "WIND" }
+fn is_command(word: Str) -> Bool {
+  word is "STATUS" | "LOOPS" | "SUN" | "WIND" | "TRACK" | "STOW" | "VALVE" | "PUMP"
+}
+
+fn track(which: Str, focus: Percent) -> Request {
+  (selection, at) = mirrors(which)
+  :order(:adjust(selection, :order(at, focus)))
+}
+
+// Reads "ALL", "3" or "3-5".
+fn loops(word: Str) -> Selection {
+  if word == "ALL" { return :all }
+  (before, after) = word.cut('-')
+  (first, last) = (index(before), index(after else before))
+  if first > last { fail Refusal.bad }
+  :span(first, last)
+}
+
+// Reads some loops, and perhaps one mirror's place in each of them, as in "3-5.2".
+fn mirrors(word: Str) -> (Selection, Position?) {
+  (before, after) = word.cut('.')
+  place = after else return (loops(before), none)
+  at = Position.of(index(place)) else fail Refusal.bad
+  (loops(before), at)
+}
+
+// Clients count loops and mirrors from 1.
+fn index(word: Str) -> Size { Size.of(number(word) - 1) else fail Refusal.bad }
+
+fn percent(word: Str) -> Percent { Percent.of(number(word)) else fail Refusal.bad }
 
 fn number(word: Str) -> Int { word.parse_digits(10) else fail Refusal.bad }

@@ -2,6 +2,7 @@
 import net
 import shared_state { SharedState }
 import server/listener
+import ./field { NoSuchLoop }
 import ./plant { Plant }
 import ./protocol { Order, Poll, Refusal }
 import ./report
@@ -23,10 +24,13 @@ pub fn handle_connection(edit connection: listener.Connection) {
     line = connection.read_line(max_line_size)
     if line.trim().is_empty() { continue }
 
-    reply = respond(line) catch Refusal(refusal) {
-      // The client may be speaking another protocol, so its later lines mustn't run as commands.
-      if refusal is :unknown { return connection.send("ERR unknown\n") }
-      "ERR {refusal.name}"
+    reply = respond(line) catch e {
+      match e {
+        // The client may be speaking another protocol, so its later lines mustn't run as commands.
+        Refusal(:unknown) => return connection.send("ERR unknown\n")
+        Refusal(refusal) => "ERR {refusal.name}"
+        NoSuchLoop(_) => "ERR missing"
+      }
     }
 
     connection.send("{reply}\n")
@@ -46,12 +50,15 @@ fn respond(line: [u8]) -> Text {
 fn answer(plant: Plant, poll: Poll) -> Text {
   match poll {
     :status => report.status(plant)
+    :loops(selection) => report.loops(plant, selection)
   }
 }
 
 fn obey(edit plant: Plant, order: Order) {
   match order {
     :wind(speed) => plant.wind.blow(speed)
+    :pump(available) => plant.limit_pump(available)
+    :adjust(selection, adjustment) => plant.adjust(selection, adjustment)
   }
 }
 
