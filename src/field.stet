@@ -4,7 +4,7 @@ must only panic explicitly
 import ./dispatch { Offer }
 import ./heat_loop { Adjustment, HeatLoop }
 import ./meters { Meters, plus }
-import ./oil { Flow }
+import ./oil { Flow, Heat }
 import ./pump
 import ./share { share }
 import ./units { LoopCount, Percent }
@@ -77,6 +77,19 @@ pub fn Field.flows(self, is_windy: Bool) -> List<Flow> {
 
   supply = pump_flow_per_loop / 100 * @pump * @loops.size
   pump.divide(supply, @loops.map(each => each.wanted_flow(is_windy)))
+}
+
+// The temperature of the loops' oil once it has mixed, or none if it's all standing still.
+pub fn Field.mixed_outlet(self, flows: [Flow]) -> Heat? {
+  require flows.size == @loops.size
+
+  var weighted = 0, grams = 0
+  for i, flow in flows {
+    weighted += @loops[i].pipe.outlet() * flow
+    grams += flow
+  }
+
+  if grams == 0 { none } else { weighted / grams }
 }
 
 // Gives every loop one second of sunshine.

@@ -9,7 +9,8 @@ import shared_state
 import tasks
 import server/listener
 import ./plant { Plant }
-import ./talk { Shared }
+import ./simulation { Shared }
+import ./talk
 import ./units { LoopCount }
 
 data Options is cli.Cli {

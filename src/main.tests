@@ -1,4 +1,5 @@
 // These tests run the real main on a simulated network and clock.
+import tasks
 import server/scenarios { checkpoint, send_sigterm, write_bytes }
 
 with scenarios
@@ -65,6 +66,55 @@ test "a loop that loses its flow turns its mirrors away at once" {
   })
 }
 
+fn energy_joules(name: Str) -> Int {
+  reading(send("poller", "ENERGY"), "{name}_mj").replace(".", "").to_int() else panic("a number")
+}
+
+test "a sunny morning makes steam and stores the surplus, which carries on after sunset" {
+  with_server(() => {
+    order(["SUN all 1000", "DEMAND 3000"])
+    expect send("a", "STEP 7200") == "OK time_s=7200"
+    expect ["steam_kw", "drain_kw", "spill_kw"].map(name => status(name)) == ["3000", "0", "0"]
+    expect status("outlet_c").starts_with("389.")
+    expect energy_joules("sunshine") == 3 * 2_400_000 * 7_200
+    expect energy_joules("stored") > 4 * energy_joules("reserve")
+
+    order(["SUN all 0"])
+    expect send("a", "STEP 3600") == "OK time_s=10800"
+    expect ["steam_kw", "drain_kw", "charge_kw"].map(name => status(name)) == ["3000", "3000", "0"]
+  })
+}
+
+test "each spill is reported under its reason" {
+  with_server(() => {
+    order(["SUN all 1000", "STOW 1.1", "VALVE 2 0"])
+    _ = send("a", "STEP 10")
+    order(["WIND 30"])
+    _ = send("a", "STEP 1")
+    expect energy_joules("spilled_order") == 11 * 600_000
+    expect energy_joules("spilled_flow") == 10 * 2_400_000
+    expect energy_joules("spilled_wind") == 11 * 600_000
+    expect energy_joules("spilled_heat") == 0
+    expect status("spill_kw") == "7200"
+  })
+}
+
+test "with the pump stopped, there's no outlet temperature" {
+  with_server(() => {
+    order(["PUMP 0"])
+    expect (status("flow_kgs"), status("outlet_c")) == ("0.000", "none")
+  })
+}
+
+test "steps that are sent at once all count, and an order among them is kept" {
+  with_server(() => {
+    requests = ["STEP 2000", "STEP 1700", "WIND 20", "STEP 1"]
+    replies = simulate(only: [], () => tasks.map(requests, request => send(request, request)))
+    expect replies.all(reply => reply.starts_with("OK"))
+    expect (status("time_s"), status("high_wind")) == ("3701", "yes")
+  })
+}
+
 test "the wind is high from 14 m/s until it has dropped to 10" {
   with_server(() => {
     for (speed, is_high) in [(13, "no"), (14, "yes"), (11, "yes"), (10, "no"), (13, "no")] {
@@ -97,6 +147,9 @@ test "a refused request is told why, and changes nothing" {
       ("VALVE 1.1 0", "bad"),
       ("VALVE 4 0", "missing"),
       ("PUMP 101", "bad"),
+      ("DEMAND 10000001", "bad"),
+      ("STEP 0", "bad"),
+      ("STEP 86401", "bad"),
       ("LOOPS 4", "missing"),
       ("LOOPS 9223372036854775807", "bad"),
     ] {

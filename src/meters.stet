@@ -41,6 +41,8 @@ pub fn Meters.add(edit self, more: Meters) {
   @heater = plus(@heater, more.heater)
 }
 
+pub fn Spills.total(self) -> Joules { plus(plus(@order, @wind), plus(@flow, @heat)) }
+
 pub fn Spills.count(edit self, reason: Reason, joules: Joules) {
   match reason {
     :order => @order = plus(@order, joules)

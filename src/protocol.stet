@@ -1,16 +1,18 @@
 // Parses a line into a request. README.md lists the commands.
+import ./dispatch { Demand }
 import ./field { Selection }
 import ./heat_loop { Adjustment }
 import ./mirror { Sunshine }
 import ./pipe { Position }
+import ./simulation { Seconds }
 import ./units { Percent }
 import ./wind
 
-pub type Request = poll(Poll) | order(Order)
+pub type Request = poll(Poll) | order(Order) | step(Seconds)
 
-pub type Poll = status | loops(Selection)
+pub type Poll = status | energy | loops(Selection)
 
-pub type Order = wind(wind.Speed) | pump(Percent) | adjust(Selection, Adjustment)
+pub type Order = wind(wind.Speed) | demand(Demand) | pump(Percent) | adjust(Selection, Adjustment)
 
 // Why a request was refused. The client gets "ERR" and the case's name.
 pub type Refusal =
@@ -22,6 +24,7 @@ pub fn parse(line: [u8]) -> Request {
   text = (line.utf8() else fail Refusal.unknown).upper_ascii()
   match text.words().list()[..] {
     ["STATUS"] => :poll(:status)
+    ["ENERGY"] => :poll(:energy)
     ["LOOPS"] => :poll(:loops(:all))
     ["LOOPS", which] => :poll(:loops(loops(which)))
     ["SUN", which, amount] => {
@@ -30,18 +33,21 @@ pub fn parse(line: [u8]) -> Request {
       :order(:adjust(selection, :sunshine(at, sunshine)))
     }
     ["WIND", speed] => :order(:wind(wind.Speed.of(number(speed)) else fail Refusal.bad))
+    ["DEMAND", kw] => :order(:demand(Demand.of(number(kw)) else fail Refusal.bad))
     ["TRACK", which] => track(which, 100)
     ["TRACK", which, focus] => track(which, percent(focus))
     ["STOW", which] => track(which, 0)
     ["VALVE", which, opening] => :order(:adjust(loops(which), :valve(percent(opening))))
     ["PUMP", available] => :order(:pump(percent(available)))
+    ["STEP", seconds] => :step(Seconds.of(number(seconds)) else fail Refusal.bad)
     [word, ..] if is_command(word) => fail Refusal.args
     else => fail Refusal.unknown
   }
 }
 
 fn is_command(word: Str) -> Bool {
-  word is "STATUS" | "LOOPS" | "SUN" | "WIND" | "TRACK" | "STOW" | "VALVE" | "PUMP"
+  word is "STATUS" | "ENERGY" | "LOOPS" | "SUN" | "WIND" | "DEMAND" | "TRACK" | "STOW" | "VALVE"
+    | "PUMP" | "STEP"
 }
 
 fn track(which: Str, focus: Percent) -> Request {

@@ -5,13 +5,51 @@ import ./oil { Flow, Heat }
 import ./pipe { Position, mirror_count }
 import ./plant { Plant }
 
+// The powers are those of the last second, and the rest is as it stands now.
 pub fn status(plant: Plant) -> Text {
+  flows = plant.flows()
+  last = plant.last_second
   [
     "OK",
+    "time_s={plant.seconds}",
     "wind_ms={plant.wind.speed}",
     "high_wind={if plant.wind.is_high { "yes" } else { "no" }}",
     "pump={plant.field.pump}",
+    "flow_kgs={fixed(flows.sum(flow => i128(flow)), 3)}",
+    "outlet_c={if plant.field.mixed_outlet(flows) is some(heat) { celsius(heat) } else { "none" }}",
+    "demand_kw={plant.demand}",
+    "steam_kw={last.delivered / 1_000}",
+    "charge_kw={last.charged / 1_000}",
+    "drain_kw={last.drained / 1_000}",
+    "spill_kw={last.spills.total() / 1_000}",
+    "hot_salt_kg={fixed(plant.tanks.hot_grams, 3)}",
+    "cold_salt_kg={fixed(plant.tanks.cold_grams, 3)}",
   ].join(" ")
+}
+
+// Nothing here is rounded, so a client can check that it adds up.
+pub fn energy(plant: Plant) -> Text {
+  total = plant.total
+  readings = [
+    ("delivered", total.delivered),
+    ("unmet", total.unmet),
+    ("stored", i128(plant.tanks.stored_kj()) * 1_000),
+    ("reserve", i128(plant.tanks.reserve_kj()) * 1_000),
+    ("spilled", total.spills.total()),
+    ("spilled_order", total.spills.order),
+    ("spilled_wind", total.spills.wind),
+    ("spilled_flow", total.spills.flow),
+    ("spilled_heat", total.spills.heat),
+    ("charged", total.charged),
+    ("drained", total.drained),
+    ("protection", total.protection),
+    ("heater", total.heater),
+    ("sunshine", total.sunshine),
+    ("lost", total.lost),
+    ("oil", plant.field.heat()),
+    ("start", plant.starting_heat),
+  ]
+  "OK {readings.map(((name, joules)) => "{name}_mj={fixed(joules, 6)}").join(" ")}"
 }
 
 pub fn loops(plant: Plant, selection: Selection) -> Text {

@@ -1,13 +1,12 @@
 // Handles one connection: it reads each line, carries it out, and sends the reply.
 import net
-import shared_state { SharedState }
+import shared_state
 import server/listener
 import ./field { NoSuchLoop }
 import ./plant { Plant }
 import ./protocol { Order, Poll, Refusal }
 import ./report
-
-pub shared port Shared = SharedState<Plant>
+import ./simulation { Shared, Stopping }
 
 const max_line_size = 1_024
 
@@ -24,12 +23,14 @@ pub fn handle_connection(edit connection: listener.Connection) {
     line = connection.read_line(max_line_size)
     if line.trim().is_empty() { continue }
 
-    reply = respond(line) catch e {
+    reply = respond(edit connection, line) catch e {
       match e {
         // The client may be speaking another protocol, so its later lines mustn't run as commands.
         Refusal(:unknown) => return connection.send("ERR unknown\n")
         Refusal(refusal) => "ERR {refusal.name}"
         NoSuchLoop(_) => "ERR missing"
+        Stopping(_) => return connection.send("ERR stopping\n")
+        listener.EndReason(reason) => fail reason
       }
     }
 
@@ -37,12 +38,16 @@ pub fn handle_connection(edit connection: listener.Connection) {
   }
 }
 
-fn respond(line: [u8]) -> Text {
+fn respond(edit connection: listener.Connection, line: [u8]) -> Text {
   match protocol.parse(line) {
     :poll(poll) => shared_state.read(Shared, plant => answer(plant, poll))
     :order(order) => {
       shared_state.change(Shared, (plant, _) => obey(edit plant, order))
       "OK"
+    }
+    :step(seconds) => {
+      connection.flush()  // Earlier replies shouldn't wait for a long step.
+      "OK time_s={simulation.step(seconds)}"
     }
   }
 }
@@ -50,6 +55,7 @@ fn respond(line: [u8]) -> Text {
 fn answer(plant: Plant, poll: Poll) -> Text {
   match poll {
     :status => report.status(plant)
+    :energy => report.energy(plant)
     :loops(selection) => report.loops(plant, selection)
   }
 }
@@ -57,6 +63,7 @@ fn answer(plant: Plant, poll: Poll) -> Text {
 fn obey(edit plant: Plant, order: Order) {
   match order {
     :wind(speed) => plant.wind.blow(speed)
+    :demand(kw) => plant.demand = kw
     :pump(available) => plant.limit_pump(available)
     :adjust(selection, adjustment) => plant.adjust(selection, adjustment)
   }
