@@ -9,7 +9,7 @@ pub type Demand = Int where 0 <= it <= 10_000_000
 // The heat that the oil can give up before it returns to the field.
 pub data Offer {
   kj: u32,
-  can_charge: Bool,  // Whether the oil is hot enough to make hot salt.
+  chargeable_kj: u32,  // The heat from loops that are hot enough to make hot salt.
 }
 
 // In kilojoules.
@@ -24,7 +24,7 @@ pub fn dispatch(edit tanks: Tanks, offer: Offer, demand: Demand) -> Dispatch {
   claim tanks.stored_kj() == old tanks.stored_kj() + result.oil_to_salt - result.salt_to_steam
   claim result.oil_to_steam + result.oil_to_salt <= offer.kj and steam <= demand
   claim result.oil_to_salt == 0 or result.salt_to_steam == 0
-  claim offer.can_charge or result.oil_to_salt == 0
+  claim result.oil_to_salt <= offer.chargeable_kj
 
   // **Reserve.** Whatever the demand, steam neither dips into the reserve nor lowers a short one.
   claim tanks.hot_grams >= min(old tanks.hot_grams, 18_000_000 * tanks.loops)
@@ -36,12 +36,13 @@ pub fn dispatch(edit tanks: Tanks, offer: Offer, demand: Demand) -> Dispatch {
   }
 
   // Hot oil only keeps its heat once the tanks are taking all that they can.
-  claim if offer.can_charge and result.oil_to_steam + result.oil_to_salt < offer.kj {
+  claim if result.oil_to_salt < offer.chargeable_kj
+      and result.oil_to_steam + result.oil_to_salt < offer.kj {
     tanks.room_kj() == 0 or result.oil_to_salt == tanks.exchanger_kw()
   }
 
   offered = Int(offer.kj)
-  max_charge = if offer.can_charge { min(tanks.room_kj(), tanks.exchanger_kw()) } else { 0 }
+  max_charge = min(Int(offer.chargeable_kj), min(tanks.room_kj(), tanks.exchanger_kw()))
   refill = min(offered, min(tanks.shortfall_kj(), max_charge))
   oil_to_steam = min(offered - refill, demand)
   oil_to_salt = min(offered - oil_to_steam, max_charge)

@@ -11,12 +11,13 @@ fn split(above_reserve: Int, offer: Offer, demand: Demand) -> (u32, u32, u32) {
   (done.oil_to_steam, done.oil_to_salt, done.salt_to_steam)
 }
 
-fn hot(kj: u32) -> Offer { Offer { kj, can_charge: true } }
-fn warm(kj: u32) -> Offer { Offer { kj, can_charge: false } }
+fn hot(kj: u32) -> Offer { Offer { kj, chargeable_kj: kj } }
+fn warm(kj: u32) -> Offer { Offer { kj, chargeable_kj: 0 } }
 
 test "a surplus charges the tanks, as far as the oil's heat, the exchanger and the room allow" {
   expect split(0, hot(1_000), 600) == (600, 400, 0)
   expect split(0, warm(1_000), 600) == (600, 0, 0)
+  expect split(0, Offer { kj: 1_000, chargeable_kj: 250 }, 600) == (600, 250, 0)
   expect split(0, hot(2_500), 600) == (600, 1_500, 0)
   expect split(full - 7, hot(1_000), 600) == (600, 7, 0)
   expect split(full, hot(1_000), 0) == (0, 0, 0)

@@ -22,19 +22,20 @@ pub type Selection = all | span(first: Size, last: Size)
 
 pub data NoSuchLoop {}
 
-// The loops' oil for one second, after it has mixed.
-pub data Stream { grams: u32, joules: Size } where joules <= oil.max_joules_per_gram * Int(grams)
+// The oil that leaves the loops in one second.
+pub data Stream {
+  grams: u32,
+  joules: Size,
+  chargeable_kj: u32,  // What the hottest loops' oil holds above its return temperature.
+} where joules <= oil.max_joules_per_gram * Int(grams)
 
-// The heat that the stream holds above its return temperature.
+// The heat that the stream holds above its return temperature, once it has mixed.
 pub fn Stream.offer(self) -> Offer {
   // Freeze protection only warms oil to 60 °C, and steam never cools it below 300 °C.
   claim result.kj == 0 or @joules - 1_000 * result.kj >= 300 * 24 * @grams / 10
 
-  grams = Int(@grams)
-  Offer {
-    kj: u32(max(@joules - oil.return_joules_per_gram * grams, 0) / 1_000),
-    can_charge: @joules >= oil.charging_joules_per_gram * grams,
-  }
+  above_return = @joules - oil.return_joules_per_gram * Int(@grams)
+  Offer { kj: u32(max(above_return, 0) / 1_000), chargeable_kj: @chargeable_kj }
 }
 
 pub fn Field.new(loops: LoopCount) -> Field {
@@ -115,15 +116,22 @@ pub fn Field.outflow(self, flows: [Flow]) -> Stream {
   claim result.grams == flows.sum()
   claim result.joules == outflow_of_first(flows.size, @loops, flows)
 
-  var grams = 0, joules = 0
+  var grams = 0, joules = 0, chargeable = 0
   for i, flow in flows {
     invariant joules == outflow_of_first(i, @loops, flows)
 
+    pipe = @loops[i].pipe
     grams += flow
-    joules += @loops[i].pipe.outflow(flow)
+    joules += pipe.outflow(flow)
+
+    // Cooler loops bypass the salt, or a few shaded ones would stop all the others from charging
+    // it.
+    if pipe.outlet() >= oil.charging_heat {
+      chargeable += pipe.outflow(flow) - oil.return_joules_per_gram * flow
+    }
   }
 
-  Stream { grams: u32(grams), joules }
+  Stream { grams: u32(grams), joules, chargeable_kj: u32(chargeable / 1_000) }
 }
 
 // Moves the oil along for one second. What left the loops comes back to them, mixed, with

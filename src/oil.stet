@@ -18,7 +18,7 @@ pub const target_heat = 390 * cell_joules_per_degree
 pub const return_heat = 300 * cell_joules_per_degree
 
 // Cooler oil than this can't bring salt up to the hot tank's temperature.
-const charging_heat = 380 * cell_joules_per_degree
+pub const charging_heat = 380 * cell_joules_per_degree
 
 // The heat in one cell. It's also how a temperature is passed around.
 pub type Heat = Int where min_heat <= it <= max_heat
@@ -31,7 +31,6 @@ pub type Flow = Int where 0 <= it <= max_flow
 pub const safe_flow = 2_000
 
 pub const max_joules_per_gram = max_heat / cell_grams
-pub const charging_joules_per_gram = charging_heat / cell_grams
 pub const return_joules_per_gram = return_heat / cell_grams
 
 // The joules that leave a cell in one second.

@@ -63,3 +63,11 @@ test "a short reserve is refilled even if steam could use all of the sunshine" {
   expect plant.tanks.shortfall_kj() == plant.tanks.leak_kw()
   expect plant.last_second.delivered > 0
 }
+
+test "dark loops don't stop the sunny ones from charging the tanks" {
+  var plant = Plant.new(4)
+  plant.adjust(:span(0, each(0, 1)), :sunshine(none, 900))
+  plant.run(2 * hour)
+  expect plant.last_second.spills.total() == 0
+  expect plant.last_second.charged > 1_500_000
+}
