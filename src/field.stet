@@ -7,6 +7,7 @@ import ./meters { Meters, plus }
 import ./oil { Flow, Heat }
 import ./pump
 import ./share { share }
+import ./sky { Sky }
 import ./units { LoopCount, Percent }
 
 // A little less than a loop can take, so that the brightest sun calls for some balancing.
@@ -66,6 +67,12 @@ pub fn Field.adjust(edit self, selection: Selection, adjustment: Adjustment) {
 
   (start, end) = @bounds(selection)
   for i in start..end { @loops[i].adjust(adjustment) }
+}
+
+pub fn Field.shade(edit self, sky: Sky) {
+  claim @heat() == old @heat()
+
+  for i in 0..@loops.size { @loops[i].daylight = sky.daylight(u16(i)) }
 }
 
 // Each loop's flow for the coming second.

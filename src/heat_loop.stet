@@ -7,6 +7,8 @@ import ./oil { Flow }
 import ./pipe { Pipe, Position, mirror_count }
 import ./units { Percent }
 
+const all_positions: [Position; mirror_count] = [0, 1, 2, 3]
+
 // What the engineers have set for one mirror.
 pub data Setting { sunshine: Sunshine = 0, order: Percent = 100 }
 
@@ -18,7 +20,8 @@ pub type Adjustment =
 
 pub data HeatLoop {
   settings: [Setting; mirror_count],
-  valve: Percent = 100,  // The most that may pass, as a part of a loop's largest flow.
+  valve: Percent = 100,     // The most that may pass, as a part of a loop's largest flow.
+  daylight: Percent = 100,  // How much of the sunshine the clouds let through.
   pipe: Pipe,
 }
 
@@ -37,7 +40,17 @@ pub fn HeatLoop.adjust(edit self, adjustment: Adjustment) {
 }
 
 fn positions(at: Position?) -> List<Position> {
-  if at is some(position) { [position] } else { [0, 1, 2, 3] }
+  if at is some(position) { [position] } else { copy all_positions[..] }
+}
+
+// The sunshine that reaches a mirror.
+pub fn HeatLoop.sunshine(self, at: Position) -> Sunshine {
+  @settings[at].sunshine * @daylight / 100
+}
+
+// The watts that a mirror would collect if it could follow its order.
+fn HeatLoop.ordered_power(self, at: Position) -> Int {
+  mirror.power(@sunshine(at), @settings[at].order)
 }
 
 // The flow that would bring the oil to its target in this sunshine, as far as the valve allows.
@@ -46,11 +59,7 @@ pub fn HeatLoop.wanted_flow(self, is_windy: Bool) -> Flow {
   claim result <= 120 * @valve
   claim result >= min(120 * @valve, 2_000)
 
-  power = if is_windy {
-    0
-  } else {
-    @settings.sum(each => mirror.power(each.sunshine, each.order))
-  }
+  power = if is_windy { 0 } else { all_positions.sum(at => @ordered_power(at)) }
 
   // Oil that returns hot has found no use for its heat, and more flow wouldn't find one.
   inlet = min(@pipe.inlet(), oil.return_heat)
@@ -63,8 +72,13 @@ pub fn HeatLoop.aim(self, at: Position, flow: Flow, is_windy: Bool) -> Aim {
   claim if is_windy or flow < 2_000 { result.focus == 0 }
   claim result.focus <= @settings[at].order
 
-  Setting { sunshine, order } = @settings[at]
-  mirror.aim(Conditions { sunshine, order, flow, is_windy, headroom: @pipe.headroom(at) })
+  mirror.aim(Conditions {
+    sunshine: @sunshine(at),
+    order: @settings[at].order,
+    flow,
+    is_windy,
+    headroom: @pipe.headroom(at),
+  })
 }
 
 // Aims each mirror, and gives the oil one second of its sunshine.
@@ -73,13 +87,13 @@ pub fn HeatLoop.collect(edit self, flow: Flow, is_windy: Bool, edit tally: Meter
   claim @pipe.heat() - old @pipe.heat() == tally.absorbed() - old tally.absorbed()
 
   for at in 0..mirror_count {
-    Setting { sunshine, order } = @settings[at]
+    sunshine = @sunshine(at)
     aim = @aim(at, flow, is_windy)
     @pipe.absorb(at, mirror.cell_gain(sunshine, aim.focus))
 
     // The order is blamed for what it alone would spill, and the aim's reason for the rest.
     offered = mirror.power(sunshine, 100)
-    ordered = mirror.power(sunshine, order)
+    ordered = @ordered_power(at)
     tally.sunshine = plus(tally.sunshine, offered)
     tally.spills.count(:order, offered - ordered)
     tally.spills.count(aim.reason, ordered - mirror.power(sunshine, aim.focus))

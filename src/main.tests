@@ -85,6 +85,28 @@ test "a sunny morning makes steam and stores the surplus, which carries on after
   })
 }
 
+test "a passing cloud upsets each loop in turn, and the flows follow it" {
+  with_server(() => {
+    order(["SUN all 1000", "DEMAND 6000"])
+    _ = send("a", "STEP 3600")
+    order(["CLOUD 60 1 100"])
+    _ = send("a", "STEP 125")
+    expect loops("sun_wm2") == ["550,550,550,550", "850,850,850,850", "1000,1000,1000,1000"]
+    expect loops("flow_kgs").map(flow => flow.cut('.').0) == ["5", "8", "10"]
+    expect loops("oil_c")
+      .all(temperatures => temperatures.cut_last(',').1?.starts_with("389.") else false)
+
+    order(["CLEAR"])
+    expect (status("clouds"), loops("sun_wm2")[0]) == ("0", "1000,1000,1000,1000")
+  })
+}
+
+test "the 101st cloud is refused" {
+  with_server(() => {
+    expect send("a", "CLOUD 1 1 1\n".repeat(101)) == "OK\n".repeat(100) + "ERR overcast"
+  })
+}
+
 test "each spill is reported under its reason" {
   with_server(() => {
     order(["SUN all 1000", "STOW 1.1", "VALVE 2 0"])
@@ -148,6 +170,9 @@ test "a refused request is told why, and changes nothing" {
       ("VALVE 4 0", "missing"),
       ("PUMP 101", "bad"),
       ("DEMAND 10000001", "bad"),
+      ("CLOUD 50 0 10", "bad"),
+      ("CLOUD 50 1 0", "bad"),
+      ("CLOUD 50", "args"),
       ("STEP 0", "bad"),
       ("STEP 86401", "bad"),
       ("LOOPS 4", "missing"),

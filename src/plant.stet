@@ -7,12 +7,14 @@ import ./heat_loop { Adjustment }
 import ./meters { Meters, plus }
 import ./oil { Flow }
 import ./salt { Tanks }
+import ./sky { Cloud, Sky }
 import ./units { LoopCount, Percent }
 import ./wind { Wind }
 
 pub type Plant {
   pub wind: Wind,
   pub demand: Demand = 0,
+  pub readonly sky: Sky,
   pub readonly field: Field,
   pub readonly tanks: Tanks,
   pub readonly seconds: Size = 0,
@@ -38,7 +40,7 @@ pub fn Plant.new(loops: LoopCount) -> Plant {
   field = Field.new(loops)
   tanks = Tanks.new(loops)
   starting_heat = field.heat() + joules(tanks.stored_kj())
-  Plant { wind: Wind.calm(), field, tanks, starting_heat }
+  Plant { wind: Wind.calm(), sky: Sky.clear(), field, tanks, starting_heat }
 }
 
 pub fn Plant.adjust(edit self, selection: Selection, adjustment: Adjustment) {
@@ -46,6 +48,13 @@ pub fn Plant.adjust(edit self, selection: Selection, adjustment: Adjustment) {
 }
 
 pub fn Plant.limit_pump(edit self, available: Percent) { @field.pump = available }
+
+pub fn Plant.add_cloud(edit self, cloud: Cloud) { @sky.add(cloud) }
+
+pub fn Plant.clear_sky(edit self) {
+  @sky = Sky.clear()
+  @field.shade(@sky)
+}
 
 // Each loop's flow for the coming second.
 pub fn Plant.flows(self) -> List<Flow> { @field.flows(@wind.is_high) }
@@ -79,6 +88,8 @@ pub fn Plant.tick(edit self) {
   tracing_kj = @field.circulate(flows, returned, edit second)
   prevent_freezing(edit @tanks, tracing_kj, edit second)
 
+  @sky.drift(@field.loops.size)
+  @field.shade(@sky)
   @last_second = second
   @total.add(second)
   @seconds += 1

@@ -5,14 +5,21 @@ import ./heat_loop { Adjustment }
 import ./mirror { Sunshine }
 import ./pipe { Position }
 import ./simulation { Seconds }
-import ./units { Percent }
+import ./sky { Cloud, SecondsPerLoop }
+import ./units { LoopCount, Percent }
 import ./wind
 
 pub type Request = poll(Poll) | order(Order) | step(Seconds)
 
 pub type Poll = status | energy | loops(Selection)
 
-pub type Order = wind(wind.Speed) | demand(Demand) | pump(Percent) | adjust(Selection, Adjustment)
+pub type Order =
+  | wind(wind.Speed)
+  | cloud(Cloud)
+  | clear
+  | demand(Demand)
+  | pump(Percent)
+  | adjust(Selection, Adjustment)
 
 // Why a request was refused. The client gets "ERR" and the case's name.
 pub type Refusal =
@@ -33,6 +40,12 @@ pub fn parse(line: [u8]) -> Request {
       :order(:adjust(selection, :sunshine(at, sunshine)))
     }
     ["WIND", speed] => :order(:wind(wind.Speed.of(number(speed)) else fail Refusal.bad))
+    ["CLOUD", shade, width, seconds] => :order(:cloud(Cloud {
+      shade: percent(shade),
+      width: LoopCount.of(number(width)) else fail Refusal.bad,
+      seconds_per_loop: SecondsPerLoop.of(number(seconds)) else fail Refusal.bad,
+    }))
+    ["CLEAR"] => :order(:clear)
     ["DEMAND", kw] => :order(:demand(Demand.of(number(kw)) else fail Refusal.bad))
     ["TRACK", which] => track(which, 100)
     ["TRACK", which, focus] => track(which, percent(focus))
@@ -47,7 +60,7 @@ pub fn parse(line: [u8]) -> Request {
 
 fn is_command(word: Str) -> Bool {
   word is "STATUS" | "ENERGY" | "LOOPS" | "SUN" | "WIND" | "DEMAND" | "TRACK" | "STOW" | "VALVE"
-    | "PUMP" | "STEP"
+    | "PUMP" | "CLOUD" | "CLEAR" | "STEP"
 }
 
 fn track(which: Str, focus: Percent) -> Request {

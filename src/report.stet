@@ -14,6 +14,7 @@ pub fn status(plant: Plant) -> Text {
     "time_s={plant.seconds}",
     "wind_ms={plant.wind.speed}",
     "high_wind={if plant.wind.is_high { "yes" } else { "no" }}",
+    "clouds={plant.sky.cloud_count()}",
     "pump={plant.field.pump}",
     "flow_kgs={fixed(flows.sum(flow => i128(flow)), 3)}",
     "outlet_c={if plant.field.mixed_outlet(flows) is some(heat) { celsius(heat) } else { "none" }}",
@@ -68,7 +69,7 @@ fn one_loop(shown: HeatLoop, flow: Flow, is_windy: Bool) -> Text {
     "valve={shown.valve}",
     "flow_kgs={fixed(flow, 3)}",
     "oil_c={by_mirror(at => celsius(shown.pipe.leaving(at)))}",
-    "sun_wm2={by_mirror(at => "{shown.settings[at].sunshine}")}",
+    "sun_wm2={by_mirror(at => "{shown.sunshine(at)}")}",
     "order={by_mirror(at => "{shown.settings[at].order}")}",
     "focus={by_mirror(at => "{shown.aim(at, flow, is_windy).focus}")}",
     "why={by_mirror(at => "{shown.aim(at, flow, is_windy).reason.name}")}",

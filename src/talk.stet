@@ -7,6 +7,7 @@ import ./plant { Plant }
 import ./protocol { Order, Poll, Refusal }
 import ./report
 import ./simulation { Shared, Stopping }
+import ./sky { TooManyClouds }
 
 const max_line_size = 1_024
 
@@ -29,6 +30,7 @@ pub fn handle_connection(edit connection: listener.Connection) {
         Refusal(:unknown) => return connection.send("ERR unknown\n")
         Refusal(refusal) => "ERR {refusal.name}"
         NoSuchLoop(_) => "ERR missing"
+        TooManyClouds(_) => "ERR overcast"
         Stopping(_) => return connection.send("ERR stopping\n")
         listener.EndReason(reason) => fail reason
       }
@@ -63,6 +65,8 @@ fn answer(plant: Plant, poll: Poll) -> Text {
 fn obey(edit plant: Plant, order: Order) {
   match order {
     :wind(speed) => plant.wind.blow(speed)
+    :cloud(cloud) => plant.add_cloud(cloud)
+    :clear => plant.clear_sky()
     :demand(kw) => plant.demand = kw
     :pump(available) => plant.limit_pump(available)
     :adjust(selection, adjustment) => plant.adjust(selection, adjustment)
