@@ -1,6 +1,6 @@
 // These tests run the real main on a simulated network and clock.
 import tasks
-import server/scenarios { checkpoint, send_sigterm, write_bytes }
+import server/scenarios { checkpoint, send_sigterm, wait, write_bytes }
 
 with scenarios
 
@@ -128,6 +128,20 @@ test "with the pump stopped, there's no outlet temperature" {
   })
 }
 
+test "time stands still until a pace is set, and stops again at a pace of 0" {
+  with_server(() => {
+    wait(5s)
+    expect status("time_s") == "0"
+
+    order(["PACE {each(1, 3_600)}"])
+    pace = status("pace").to_int() else panic("a number")
+    wait(3s)
+    order(["PACE 0"])
+    wait(5s)
+    expect status("time_s") == "{3 * pace}"
+  })
+}
+
 test "steps that are sent at once all count, and an order among them is kept" {
   with_server(() => {
     requests = ["STEP 2000", "STEP 1700", "WIND 20", "STEP 1"]
@@ -173,6 +187,7 @@ test "a refused request is told why, and changes nothing" {
       ("CLOUD 50 0 10", "bad"),
       ("CLOUD 50 1 0", "bad"),
       ("CLOUD 50", "args"),
+      ("PACE 3601", "bad"),
       ("STEP 0", "bad"),
       ("STEP 86401", "bad"),
       ("LOOPS 4", "missing"),
@@ -204,9 +219,9 @@ test "a line that isn't a command closes the connection, and the lines after it 
   })
 }
 
-test "a shutdown doesn't wait for an idle client" {
+test "a shutdown doesn't wait for an idle client, or for the running plant" {
   with_server(() => {
-    expect send("a", "WIND 1") == "OK"
+    expect send("a", "PACE 60") == "OK"
     since = checkpoint()
     send_sigterm()
     expect since.exit_codes() == [0]

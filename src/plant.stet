@@ -11,9 +11,13 @@ import ./sky { Cloud, Sky }
 import ./units { LoopCount, Percent }
 import ./wind { Wind }
 
+// How many seconds are simulated in each real one. At 0, only a step moves the time.
+pub type Pace = Int where 0 <= it <= 3_600
+
 pub type Plant {
   pub wind: Wind,
   pub demand: Demand = 0,
+  pub pace: Pace = 0,
   pub readonly sky: Sky,
   pub readonly field: Field,
   pub readonly tanks: Tanks,

@@ -4,6 +4,7 @@ import ./field { Selection }
 import ./heat_loop { Adjustment }
 import ./mirror { Sunshine }
 import ./pipe { Position }
+import ./plant { Pace }
 import ./simulation { Seconds }
 import ./sky { Cloud, SecondsPerLoop }
 import ./units { LoopCount, Percent }
@@ -19,6 +20,7 @@ pub type Order =
   | clear
   | demand(Demand)
   | pump(Percent)
+  | pace(Pace)
   | adjust(Selection, Adjustment)
 
 // Why a request was refused. The client gets "ERR" and the case's name.
@@ -52,6 +54,7 @@ pub fn parse(line: [u8]) -> Request {
     ["STOW", which] => track(which, 0)
     ["VALVE", which, opening] => :order(:adjust(loops(which), :valve(percent(opening))))
     ["PUMP", available] => :order(:pump(percent(available)))
+    ["PACE", pace] => :order(:pace(Pace.of(number(pace)) else fail Refusal.bad))
     ["STEP", seconds] => :step(Seconds.of(number(seconds)) else fail Refusal.bad)
     [word, ..] if is_command(word) => fail Refusal.args
     else => fail Refusal.unknown
@@ -60,7 +63,7 @@ pub fn parse(line: [u8]) -> Request {
 
 fn is_command(word: Str) -> Bool {
   word is "STATUS" | "ENERGY" | "LOOPS" | "SUN" | "WIND" | "DEMAND" | "TRACK" | "STOW" | "VALVE"
-    | "PUMP" | "CLOUD" | "CLEAR" | "STEP"
+    | "PUMP" | "CLOUD" | "CLEAR" | "PACE" | "STEP"
 }
 
 fn track(which: Str, focus: Percent) -> Request {

@@ -12,6 +12,7 @@ pub fn status(plant: Plant) -> Text {
   [
     "OK",
     "time_s={plant.seconds}",
+    "pace={plant.pace}",
     "wind_ms={plant.wind.speed}",
     "high_wind={if plant.wind.is_high { "yes" } else { "no" }}",
     "clouds={plant.sky.cloud_count()}",

@@ -2,7 +2,7 @@
 import shared_state { SharedState }
 import tasks
 import server/listener
-import ./plant { Plant }
+import ./plant { Pace, Plant }
 
 pub shared port Shared = SharedState<Plant>
 
@@ -22,6 +22,29 @@ pub fn step(seconds: Seconds) -> Size {
     left -= ran
     if left == 0 { return now }
     if tasks.sleep(0s) is not :woke or listener.is_stopping() { fail Stopping {} }
+  }
+}
+
+// Runs the plant at its pace until the server stops. If the machine can't keep up, the plant falls
+// behind, and doesn't race to catch up later.
+pub fn keep_pace() {
+  var due = Clock.monotonic() + 1s
+  while tasks.sleep(max(due - Clock.monotonic(), 0s)) is :woke {
+    run_one_real_second(shared_state.read(Shared, plant => plant.pace))
+    due = max(due + 1s, Clock.monotonic())
+  }
+}
+
+fn run_one_real_second(pace: Pace) {
+  var left: Size = pace
+  while left > 0 {
+    // Testing the pace in the same change means that nothing runs after a PACE 0 is answered.
+    ran = shared_state.change(Shared, (plant, _) => {
+      if plant.pace == pace { run_batch(edit plant, left) } else { none }
+    })
+
+    left -= ran else return
+    if tasks.sleep(0s) is not :woke { return }
   }
 }
 

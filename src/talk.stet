@@ -69,6 +69,7 @@ fn obey(edit plant: Plant, order: Order) {
     :clear => plant.clear_sky()
     :demand(kw) => plant.demand = kw
     :pump(available) => plant.limit_pump(available)
+    :pace(pace) => plant.pace = pace
     :adjust(selection, adjustment) => plant.adjust(selection, adjustment)
   }
 }
