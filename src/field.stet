@@ -79,9 +79,11 @@ pub fn Field.shade(edit self, sky: Sky) {
 pub fn Field.flows(self, is_windy: Bool) -> List<Flow> {
   claim result.size == @loops.size
 
-  // **Flow.** No loop gets more than its valve passes, nor all of them more than the pump gives.
+  // **Flow.** No loop gets more than its valve passes. Together they get all that they want, or
+  // else all that the pump gives.
   claim every i, each in @loops { result[i] <= 120 * each.valve }
-  claim result.sum() <= 110 * @pump * @loops.size
+  claim result.sum()
+    == min(110 * @pump * @loops.size, @loops.map(each => each.wanted_flow(is_windy)).sum())
 
   supply = pump_flow_per_loop / 100 * @pump * @loops.size
   pump.divide(supply, @loops.map(each => each.wanted_flow(is_windy)))

@@ -68,6 +68,11 @@ pub fn Plant.tick(edit self) {
   // **Wind.** In a high wind, no sunshine reaches the oil.
   claim if old @wind.speed >= 14 { @total.absorbed() == old @total.absorbed() }
 
+  // **Flow.** The mirrors are aimed for the same flows that then move the oil, and that polls
+  // showed.
+  claim before Field.collect(_, given, _, _) { given == (old self).flows() }
+  claim before Field.circulate(_, given, _, _) { given == (old self).flows() }
+
   // **Reserve.** The tanks never end up under their reserve, or further under it, by more than what
   // freeze protection took.
   claim @tanks.stored_kj() * 1_000 + @last_second.protection

@@ -4,6 +4,7 @@ import contextlib
 import os
 import socket
 import subprocess
+import time
 
 PORT = int(os.environ["PORT"])
 
@@ -39,11 +40,61 @@ class Client:
         return dict(reading.split("=") for reading in readings)
 
 
-def many_clients_share_one_plant():
+def joules(energy, *names):
+    return sum(int(energy[f"{name}_mj"].replace(".", "")) for name in names)
+
+
+def many_clients_step_one_plant():
     with server():
         clients = [Client() for _ in range(100)]
-        clients[0].ask("WIND 20")
-        assert all(client.ask("STATUS")["high_wind"] == "yes" for client in clients)
+        for client in clients:
+            client.send("STEP 1000")
+        assert all(client.receive().startswith("OK time_s=") for client in clients)
+        assert clients[0].ask("STATUS")["time_s"] == "100000"
 
 
-many_clients_share_one_plant()
+def the_largest_field_runs_the_longest_step_and_still_takes_orders():
+    with server("--loops", "1000"):
+        stepper, engineer = Client(), Client()
+        engineer.ask("SUN all 1400")
+        engineer.ask("DEMAND 900000")
+        stepper.send("STEP 86400")
+        while int(engineer.ask("STATUS")["time_s"]) < 20_000:
+            time.sleep(0.05)
+
+        engineer.ask("WIND 20")
+        engineer.send("LOOPS")
+        assert engineer.receive() == "OK 1000"
+        assert all(" focus=0,0,0,0 " in engineer.receive() for _ in range(1000))
+        assert stepper.receive() == "OK time_s=86400"
+
+        energy = engineer.ask("ENERGY")
+        assert joules(energy, "spilled_wind") > 0, "the order waited for the step to end"
+        assert joules(energy, "sunshine") == 1000 * 2400 * 1400 * 86_400
+        assert joules(energy, "start", "sunshine", "heater") == joules(
+            energy, "delivered", "spilled", "lost", "stored", "oil"
+        )
+
+
+def a_shutdown_cuts_a_long_step_short():
+    with server("--loops", "1000") as process:
+        stepper, engineer = Client(), Client()
+        stepper.send("STEP 86400")
+        while engineer.ask("STATUS")["time_s"] == "0":
+            time.sleep(0.01)
+
+        process.terminate()
+        assert stepper.receive() == "ERR stopping"
+        assert process.wait(10) == 0
+
+
+def a_field_of_no_loops_or_too_many_is_refused():
+    for loops in ["0", "1001"]:
+        command = [os.environ["PROGRAM"], "--listen", f"127.0.0.1:{PORT}", "--loops", loops]
+        assert subprocess.run(command, capture_output=True, timeout=10).returncode == 2
+
+
+many_clients_step_one_plant()
+the_largest_field_runs_the_longest_step_and_still_takes_orders()
+a_shutdown_cuts_a_long_step_short()
+a_field_of_no_loops_or_too_many_is_refused()
