@@ -68,6 +68,9 @@ pub fn Pipe.circulate(edit self, flow: Flow, inflow: Int) -> Upkeep {
   var arriving = inflow, lost = 0, tracing = 0
   for i in 0..cell_count {
     invariant 0 <= tracing <= 2_000 * i
+    invariant every later in i..cell_count { @cells[later] == (old @cells)[later] }
+    invariant if i > 0 { arriving == oil.carried((old @cells)[i - 1], flow) }
+    invariant @heat() == old @heat() + inflow - arriving - lost + 1_000 * tracing
 
     heat = @cells[i]
     leaving = oil.carried(heat, flow)
