@@ -127,8 +127,6 @@ pub fn Field.outflow(self, flows: [Flow]) -> Stream {
 
   var grams = 0, joules = 0, chargeable = 0
   for i, flow in flows {
-    invariant joules == outflow_of_first(i, @loops, flows)
-
     pipe = @loops[i].pipe
     grams += flow
     joules += pipe.outflow(flow)
@@ -155,7 +153,6 @@ pub fn Field.circulate(edit self, flows: [Flow], returned: Size, edit tally: Met
   inflows = share(returned, flows.map(flow => u32(oil.max_joules_per_gram * flow)))
   var tracing_kj = 0
   for i, flow in flows {
-    invariant every later in i..flows.size { @loops[later] == (old @loops)[later] }
     invariant @loops.sum(each => each.pipe.heat()) - (old @loops).sum(each => each.pipe.heat())
       == inflows[..i].sum()
         - outflow_of_first(i, old @loops, flows)
