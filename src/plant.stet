@@ -66,7 +66,7 @@ pub fn Plant.flows(self) -> List<Flow> { @field.flows(@wind.is_high) }
 // Simulates one second.
 pub fn Plant.tick(edit self) {
   // **Wind.** In a high wind, no sunshine reaches the oil.
-  claim if old @wind.speed >= 14 { @total.absorbed() == old @total.absorbed() }
+  claim if old @wind.speed >= 14 or old @wind.is_high { @total.absorbed() == old @total.absorbed() }
 
   // **Flow.** The mirrors are aimed for the same flows that then move the oil, and that polls
   // showed.
