@@ -4,8 +4,10 @@
 SPEC.md is a short brief, so these are decided here, and the owner may want them otherwise.
 - **Should the plant outlive a restart?** It doesn't. It's a simulation, and each start is a fresh one.
 - **Who may give orders?** Anyone who can reach the port. There's no sign-in.
-- **Who moves the clock?** The engineers do, so that the same commands always give the same answers.
+- **Who moves the clock?** The engineers do, by `STEP` or `PACE`. It stands still at first, so that the same commands give the same answers.
 - **What stops a freeze once the reserve is gone?** A backup heater, whose energy is reported apart.
+- **Does refilling the reserve come before steam?** Yes, or a steady demand would leave the plant unprotected. So steam may go short for a while after dawn.
+- **What are the plant's sizes and limits?** The brief gives none. Those in README.md are modeled loosely on commercial trough plants.
 
 ## Rules that must always hold
 1. A mirror never focuses on a loop without enough flow.
@@ -13,5 +15,19 @@ SPEC.md is a short brief, so these are decided here, and the owner may want them
 3. The oil never overheats, and never freezes.
 4. The hot and cold tanks always hold the same total mass of salt.
 5. Heat reserved to prevent freezing is never spent on steam.
-6. The loops never get more than the pump gives or their valves pass, and none goes short while the pump has flow to spare.
+6. The loops never get more than the pump gives or their valves pass, and none goes short of what it wants while the pump has flow to spare.
 7. The energy report adds up: every joule was delivered, spilled or lost, or is still in the plant.
+
+## Other rules
+- A fresh plant is dark and calm, with no demand. Its oil is at 200 °C, its hot tank holds just the reserve, its valves are open and its mirrors are tracking.
+- The air is always at 10 °C, and the wind doesn't add to the losses.
+- Mirrors, valves and the pump move at once, so a poll shows an order's effect before any time has passed.
+- An order to track that's given in a high wind is accepted, and takes effect when the wind drops.
+- A mirror that's tracking in the dark still shows its focus.
+- `sun_wm2` is what gets through the clouds. Overlapping clouds dim it in turn, each rounding down to a whole percent.
+- `oil_c` is the oil at the end of each mirror's stretch. `outlet_c` is the loops' oil once it has mixed, or `none` if nothing flows.
+- A spill is put down to the mirror's order for what that alone would spill, and the rest to wind, flow or heat, in that order.
+- If two loops want the same flow and only one can have 2 kg/s, the lower number gets it.
+- Steps from several clients add up, along with the pace. Other clients' polls and orders take effect during a long step, and a step finishes even if its client leaves.
+- If the machine can't keep the pace, the plant falls behind and doesn't catch up.
+- A blank line gets no reply, and a client that's silent for 30 minutes is disconnected.
