@@ -34,6 +34,7 @@ pub data Stream {
 pub fn Stream.offer(self) -> Offer {
   // Freeze protection only warms oil to 60 °C, and steam never cools it below 300 °C.
   claim result.kj == 0 or @joules - 1_000 * result.kj >= 300 * 24 * @grams / 10
+  claim @joules - 1_000 * result.kj < 300 * 24 * @grams / 10 + 1_000
 
   above_return = @joules - oil.return_joules_per_gram * Int(@grams)
   Offer { kj: u32(max(above_return, 0) / 1_000), chargeable_kj: @chargeable_kj }

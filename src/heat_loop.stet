@@ -71,6 +71,9 @@ pub fn HeatLoop.wanted_flow(self, is_windy: Bool) -> Flow {
 pub fn HeatLoop.aim(self, at: Position, flow: Flow, is_windy: Bool) -> Aim {
   claim if is_windy or flow < 2_000 { result.focus == 0 }
   claim result.focus <= @settings[at].order
+  claim if not is_windy and flow >= 2_000 and result.focus < @settings[at].order {
+    mirror.cell_gain(@sunshine(at), result.focus + 1) > @pipe.headroom(at)
+  }
 
   mirror.aim(Conditions {
     sunshine: @sunshine(at),

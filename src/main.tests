@@ -142,6 +142,18 @@ test "time stands still until a pace is set, and stops again at a pace of 0" {
   })
 }
 
+test "in whatever order a short step and the wind arrive, the second is all spilled or all kept" {
+  with_server(() => {
+    order(["SUN all 1000"])
+    simulate(only: [], () => {
+      _ = tasks.map(["STEP 1", "WIND 20", "TRACK all"], request => send(request, request))
+    })
+
+    expect energy_joules("spilled_wind") is 0 | 7_200_000
+    expect (status("time_s"), loops("focus")[0]) == ("1", "0,0,0,0")
+  })
+}
+
 test "steps that are sent at once all count, and an order among them is kept" {
   with_server(() => {
     requests = ["STEP 2000", "STEP 1700", "WIND 20", "STEP 1"]

@@ -43,6 +43,10 @@ pub fn Pipe.headroom(self, mirror: Position) -> Int {
     @cells[mirror * cells_per_mirror + i] + result <= oil.max_heat
   }
 
+  claim any i in 0..cells_per_mirror {
+    @cells[mirror * cells_per_mirror + i] + result == oil.max_heat
+  }
+
   at = mirror * cells_per_mirror
   oil.max_heat - max(max(@cells[at], @cells[at + 1]), max(@cells[at + 2], @cells[at + 3]))
 }

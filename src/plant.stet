@@ -79,6 +79,7 @@ pub fn Plant.tick(edit self) {
     >= min(old @tanks.stored_kj(), @tanks.reserve_kj()) * 1_000
 
   claim @last_second.delivered + @last_second.unmet == 1_000 * @demand
+  claim before dispatch(_, _, asked) { asked == old @demand }
   claim @last_second.heater == 0 or @tanks.hot_grams == 0
   claim @seconds == old @seconds + 1
 
