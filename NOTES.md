@@ -27,7 +27,7 @@ SPEC.md is a short brief, so these are decided here, and the owner may want them
 - `sun_wm2` is what gets through the clouds. Overlapping clouds dim it in turn, each rounding down to a whole percent.
 - `oil_c` is the oil at the end of each mirror's stretch. `outlet_c` is the loops' oil once it has mixed, or `none` if nothing flows.
 - A spill is put down to the mirror's order for what that alone would spill, and the rest to wind, flow or heat, in that order.
-- If two loops want the same flow and only one can have 2 kg/s, the lower number gets it.
+- A short pump ranks the loops by the sunshine that their orders would let them collect, even in a high wind, and passes over a valve that can't pass 2 kg/s. In a tie, the loop that wants more flow comes first, and then the lower number.
 - Steps from several clients add up, along with the pace. Other clients' polls and orders take effect during a long step, and a step finishes even if its client leaves.
 - If the machine can't keep the pace, the plant falls behind and doesn't catch up.
 - A blank line gets no reply, and a client that's silent for 30 minutes is disconnected.

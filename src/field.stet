@@ -87,7 +87,8 @@ pub fn Field.flows(self, is_windy: Bool) -> List<Flow> {
     == min(110 * @pump * @loops.size, @loops.map(each => each.wanted_flow(is_windy)).sum())
 
   supply = pump_flow_per_loop / 100 * @pump * @loops.size
-  pump.divide(supply, @loops.map(each => each.wanted_flow(is_windy)))
+  wants = @loops.map(each => each.wanted_flow(is_windy))
+  pump.divide(supply, wants, sunshine: @loops.map(each => each.usable_sunshine()))
 }
 
 // The temperature of the loops' oil once it has mixed, or none if it's all standing still.

@@ -46,3 +46,46 @@ test "a sunny loop warms a dark one through the mixed oil" {
   field.settle()
   expect 2_800 <= field.outlets()[1] <= 3_000
 }
+
+// Which loops get a safe flow from a pump that has only enough for this many.
+fn Field.served(self, count: Int) -> List<Bool> {
+  short = Field { ..self, pump: (count * 2_000).ceil_div(110 * @loops.size) }
+  short.flows(false).map(flow => flow >= 2_000)
+}
+
+test "a short pump serves the sunniest loops first" {
+  field = field_in([500, 1_000, 0, 700])
+  expect field.served(1) == [false, true, false, false]
+  expect field.served(2) == [false, true, false, true]
+  expect field.served(3) == [true, true, false, true]
+}
+
+test "weak sunshine comes before none, though both loops want just the safe flow" {
+  field = field_in([0, each(1, 350)])
+  expect field.flows(false) == [2_000, 2_000]
+  expect field.served(1) == [false, true]
+}
+
+test "the sunniest loop comes first even behind a throttled valve, if that passes a safe flow" {
+  var field = field_in([600, 1_000])
+  field.loops[1].valve = 17
+  expect field.served(1) == [false, true]
+
+  field.loops[1].valve = 16
+  expect field.served(1) == [true, false]
+}
+
+test "the sunniest loop comes first even if its oil is colder, and so needs less flow" {
+  var field = field_in([800, 1_000])
+  field.loops[0].pipe.absorb(0, 100 * oil.cell_joules_per_degree)
+  expect field.flows(false) is [warm, cold] and warm > cold
+  expect field.served(1) == [false, true]
+}
+
+test "a short pump counts only the sunshine that the clouds and the orders let through" {
+  var clouded = field_in([1_000, 600]), stowed = field_in([1_000, 600])
+  clouded.loops[0].daylight = 50
+  stowed.loops[0].adjust(:order(none, 50))
+  expect clouded.served(1) == [false, true]
+  expect stowed.served(1) == [false, true]
+}

@@ -53,13 +53,16 @@ fn HeatLoop.ordered_power(self, at: Position) -> Int {
   mirror.power(@sunshine(at), @settings[at].order)
 }
 
+// The watts that the whole loop would collect if its mirrors could follow their orders.
+pub fn HeatLoop.usable_sunshine(self) -> Size { all_positions.sum(at => @ordered_power(at)) }
+
 // The flow that would bring the oil to its target in this sunshine, as far as the valve allows.
 // Even a dark loop wants the safe flow, so that its mirrors are ready when the sun comes out.
 pub fn HeatLoop.wanted_flow(self, is_windy: Bool) -> Flow {
   claim result <= 120 * @valve
   claim result >= min(120 * @valve, 2_000)
 
-  power = if is_windy { 0 } else { all_positions.sum(at => @ordered_power(at)) }
+  power = if is_windy { 0 } else { @usable_sunshine() }
 
   // Oil that returns hot has found no use for its heat, and more flow wouldn't find one.
   inlet = min(@pipe.inlet(), oil.return_heat)
