@@ -83,8 +83,20 @@ pub fn Field.flows(self, is_windy: Bool) -> List<Flow> {
   // **Flow.** No loop gets more than its valve passes. Together they get all that they want, or
   // else all that the pump gives.
   claim every i, each in @loops { result[i] <= 120 * each.valve }
+  claim every i, each in @loops { result[i] <= each.wanted_flow(is_windy) }
   claim result.sum()
     == min(110 * @pump * @loops.size, @loops.map(each => each.wanted_flow(is_windy)).sum())
+
+  // A loop whose valve passes 2 kg/s only goes without it if the pump can't serve one more loop,
+  // and all those that it serves are at least as sunny.
+  claim every i, dry in @loops {
+    if result[i] < 2_000 <= 120 * dry.valve {
+      110 * @pump * @loops.size < 2_000 * (result.count(flow => flow >= 2_000) + 1)
+        and every j, served in @loops {
+          if result[j] >= 2_000 { served.usable_sunshine() >= dry.usable_sunshine() }
+        }
+    }
+  }
 
   supply = pump_flow_per_loop / 100 * @pump * @loops.size
   wants = @loops.map(each => each.wanted_flow(is_windy))

@@ -54,7 +54,11 @@ fn HeatLoop.ordered_power(self, at: Position) -> Int {
 }
 
 // The watts that the whole loop would collect if its mirrors could follow their orders.
-pub fn HeatLoop.usable_sunshine(self) -> Size { all_positions.sum(at => @ordered_power(at)) }
+pub fn HeatLoop.usable_sunshine(self) -> Size {
+  claim result == all_positions.sum(at => mirror.power(@sunshine(at), @settings[at].order))
+
+  all_positions.sum(at => @ordered_power(at))
+}
 
 // The flow that would bring the oil to its target in this sunshine, as far as the valve allows.
 // Even a dark loop wants the safe flow, so that its mirrors are ready when the sun comes out.

@@ -56,5 +56,8 @@ pub fn cell_gain(sunshine: Sunshine, focus: Percent) -> Int {
 
 // The watts that a whole mirror puts into the oil.
 pub fn power(sunshine: Sunshine, focus: Percent) -> Int {
+  // It's 600 kW at 1,000 W/m² and full focus, less what rounding takes.
+  claim 6 * sunshine * focus - 4 < result <= 6 * sunshine * focus
+
   pipe.cells_per_mirror * cell_gain(sunshine, focus)
 }

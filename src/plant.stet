@@ -61,7 +61,12 @@ pub fn Plant.clear_sky(edit self) {
 }
 
 // Each loop's flow for the coming second.
-pub fn Plant.flows(self) -> List<Flow> { @field.flows(@wind.is_high) }
+pub fn Plant.flows(self) -> List<Flow> {
+  // The claims on `tick` and on the reports rely on this, so it has a claim of its own.
+  claim result == @field.flows(@wind.is_high)
+
+  @field.flows(@wind.is_high)
+}
 
 // Simulates one second.
 pub fn Plant.tick(edit self) {

@@ -18,16 +18,54 @@ pub fn divide(supply: Size, wants: [Flow], sunshine: [Size]) -> List<Flow> {
   // No flow is made up, and none is held back while a loop wants it.
   claim result.sum() == min(supply, wants.sum())
 
+  // No loop has a safe flow while a sunnier one that could use it goes without.
+  claim every i in 0..wants.size {
+    every j in 0..wants.size {
+      if result[i] < 2_000 <= wants[i] and result[j] >= 2_000 { sunshine[j] >= sunshine[i] }
+    }
+  }
+
+  // A loop only goes without if the pump couldn't give one more loop a safe flow.
+  claim every i in 0..wants.size {
+    if result[i] < 2_000 <= wants[i] { supply < 2_000 * (result.count(flow => flow >= 2_000) + 1) }
+  }
+
   if wants.sum(want => i128(want)) <= supply { return copy wants }
 
   var flows = List<Flow>.filled(wants.size, 0), left = supply
-  for i in List.filled_by(wants.size, i => i).sorted_by(i => (-sunshine[i], -wants[i])) {
+  queue = List.filled_by(wants.size, i => i).sorted_by(i => (-sunshine[i], -wants[i]))
+  for place, i in queue {
+    invariant flows.size == wants.size and left + flows.sum() == supply
+    invariant every j in 0..wants.size {
+      flows[j] <= wants[j] and (flows[j] == 0 or flows[j] == 2_000)
+    }
+
+    invariant every later in place..queue.size { flows[queue[later]] == 0 }
+    invariant left + 2_000 * flows.count(flow => flow >= 2_000) == supply
+    invariant every a in 0..place {
+      if flows[queue[a]] < 2_000 <= wants[queue[a]] {
+        left < 2_000 and every b in a..place { flows[queue[b]] == 0 }
+      }
+    }
+
     if flows[i] + oil.safe_flow <= wants[i] and left >= oil.safe_flow {
       flows[i] += oil.safe_flow
       left -= oil.safe_flow
     }
   }
 
+  prove every i in 0..wants.size { queue.has(i) }
+  prove every i in 0..wants.size {
+    if flows[i] < 2_000 <= wants[i] { left < 2_000 }
+  }
+
+  prove every i in 0..wants.size {
+    every j in 0..wants.size {
+      if flows[i] < 2_000 <= wants[i] and flows[j] >= 2_000 { sunshine[j] >= sunshine[i] }
+    }
+  }
+
   extras = share(left, List.filled_by(wants.size, i => u32(wants[i] - flows[i])))
+  prove every i in 0..wants.size { extras[i] <= left }
   List.filled_by(wants.size, i => flows[i] + extras[i])
 }
