@@ -35,6 +35,7 @@ pub fn Stream.offer(self) -> Offer {
   // Freeze protection only warms oil to 60 °C, and steam never cools it below 300 °C.
   claim result.kj == 0 or @joules - 1_000 * result.kj >= 300 * 24 * @grams / 10
   claim @joules - 1_000 * result.kj < 300 * 24 * @grams / 10 + 1_000
+  claim result.chargeable_kj == @chargeable_kj
 
   above_return = @joules - oil.return_joules_per_gram * Int(@grams)
   Offer { kj: u32(max(above_return, 0) / 1_000), chargeable_kj: @chargeable_kj }
@@ -133,11 +134,22 @@ spec fn outflow_of_first(count: Int, loops: [HeatLoop], flows: [Flow]) -> Int {
   outflow_of_first(count - 1, loops, flows) + loops[count - 1].pipe.outflow(flows[count - 1])
 }
 
+// In joules. Oil holds 2.4 J a gram for each degree, and a cell of it 360 kJ.
+spec fn chargeable_of_first(count: Int, loops: [HeatLoop], flows: [Flow]) -> Int {
+  if count <= 0 or count > loops.size or count > flows.size { return 0 }
+  (pipe, flow) = (loops[count - 1].pipe, flows[count - 1])
+  chargeable_of_first(count - 1, loops, flows)
+    + if pipe.outlet() >= 380 * 360_000 { pipe.outflow(flow) - 300 * 24 * flow / 10 } else { 0 }
+}
+
 // The oil that `circulate` will push out of the loops.
 pub fn Field.outflow(self, flows: [Flow]) -> Stream {
   require flows.size == @loops.size
   claim result.grams == flows.sum()
   claim result.joules == outflow_of_first(flows.size, @loops, flows)
+
+  // Each loop at 380 °C or more may charge the salt with what it holds above 300 °C, and no other.
+  claim result.chargeable_kj == chargeable_of_first(flows.size, @loops, flows) / 1_000
 
   var grams = 0, joules = 0, chargeable = 0
   for i, flow in flows {

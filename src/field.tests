@@ -89,3 +89,34 @@ test "a short pump counts only the sunshine that the clouds and the orders let t
   expect clouded.served(1) == [false, true]
   expect stowed.served(1) == [false, true]
 }
+
+// The oil that leaves loops with these outlets, at 10 kg/s from each.
+fn stream_from(outlets: [Heat]) -> Stream {
+  var field = Field.new(outlets.size)
+  for i, outlet in outlets {
+    edit pipe = field.loops[i].pipe
+    pipe.absorb(3, outlet - pipe.outlet())
+  }
+
+  field.outflow(List<Flow>.filled(outlets.size, 10_000))
+}
+
+fn heat_at(degrees: Int) -> Heat { degrees * oil.cell_joules_per_degree }
+
+// At 10 kg/s, each degree is worth 24 kW.
+test "a loop may charge the salt from exactly 380 °C, and below that only makes steam" {
+  expect stream_from([heat_at(380) - 1]).offer() == Offer { kj: 1_919, chargeable_kj: 0 }
+  expect stream_from([heat_at(380)]).offer() == Offer { kj: 1_920, chargeable_kj: 1_920 }
+  expect stream_from([heat_at(395)]).offer() == Offer { kj: 2_280, chargeable_kj: 2_280 }
+}
+
+test "each loop's own outlet decides whether it may charge, and not the mixed oil" {
+  expect stream_from([heat_at(395), heat_at(379)]).offer().chargeable_kj == 2_280
+  expect stream_from([heat_at(300), heat_at(380)]).offer().chargeable_kj == 1_920
+}
+
+test "steam gets only what the mixed oil holds above 300 °C" {
+  expect stream_from([heat_at(each(200, 299, 300))]).offer().kj == 0
+  expect stream_from([heat_at(301)]).offer().kj == 24
+  expect stream_from([heat_at(390), heat_at(220)]).offer().kj == 240
+}

@@ -37,6 +37,9 @@ pub const return_joules_per_gram = return_heat / cell_grams
 pub fn carried(heat: Heat, flow: Flow) -> Int {
   claim 0 <= result <= max_joules_per_gram * flow
 
+  // It's the same part of the cell's heat as of its 150 kg, rounded down.
+  claim 150_000 * result <= heat * flow < 150_000 * (result + 1)
+
   // A cell passes on only a small part of its oil, so the steps are stable.
   claim result <= heat / 12
 

@@ -2,7 +2,7 @@
 must only panic explicitly
 
 import ./dispatch { Demand, dispatch }
-import ./field { Field, Selection }
+import ./field { Field, Selection, Stream }
 import ./heat_loop { Adjustment }
 import ./meters { Meters, plus }
 import ./oil { Flow }
@@ -85,6 +85,13 @@ pub fn Plant.tick(edit self) {
 
   claim @last_second.delivered + @last_second.unmet == 1_000 * @demand
   claim before dispatch(_, _, asked) { asked == old @demand }
+
+  // Steam and the salt are offered just what the oil has to give.
+  claim before dispatch(_, offer, _) { last Stream.offer returned offered and offer == offered }
+  claim before Field.circulate(loops, given, _, _) {
+    last Stream.offer(leaving) returned _ and leaving == loops.outflow(given)
+  }
+
   claim @last_second.heater == 0 or @tanks.hot_grams == 0
   claim @seconds == old @seconds + 1
 

@@ -71,3 +71,16 @@ test "dark loops don't stop the sunny ones from charging the tanks" {
   expect plant.last_second.spills.total() == 0
   expect plant.last_second.charged > 1_500_000
 }
+
+test "as the oil warms past 300 °C steam begins, and the tanks wait for 380 °C" {
+  var plant = plant_after(0, sunshine: 1_000, demand: 1)
+  while plant.total.charged == 0 {
+    // The oil leaves after a second's sunshine, which adds 150 kJ to the outlet's cell.
+    leaving = plant.field.loops[0].pipe.outlet() + 150_000
+    plant.tick()
+    expect (plant.last_second.charged > 0) == (leaving >= 380 * oil.cell_joules_per_degree)
+    if leaving <= 300 * oil.cell_joules_per_degree { expect plant.last_second.delivered == 0 }
+    if leaving >= 301 * oil.cell_joules_per_degree { expect plant.last_second.delivered == 1_000 }
+    expect plant.seconds < hour
+  }
+}
