@@ -54,6 +54,9 @@ pub fn Field.heat(self) -> i128 {
   @loops.sum(each => i128(each.pipe.heat()))
 }
 
+// How many cells of oil are down to 60 °C.
+pub spec fn Field.cold_cells(self) -> Int { @loops.sum(each => each.pipe.cold_cells()) }
+
 // The indexes from the first of the selected loops to just past the last.
 pub fn Field.bounds(self, selection: Selection) -> (Size, Size) {
   claim if succeeds { result.1 <= @loops.size }
@@ -73,6 +76,7 @@ pub fn Field.adjust(edit self, selection: Selection, adjustment: Adjustment) {
 
 pub fn Field.shade(edit self, sky: Sky) {
   claim @heat() == old @heat()
+  claim @loops.size == old @loops.size and @cold_cells() == old @cold_cells()
 
   for i in 0..@loops.size { @loops[i].daylight = sky.daylight(u16(i)) }
 }
@@ -146,6 +150,7 @@ spec fn chargeable_of_first(count: Int, loops: [HeatLoop], flows: [Flow]) -> Int
 pub fn Field.outflow(self, flows: [Flow]) -> Stream {
   require flows.size == @loops.size
   claim result.grams == flows.sum()
+  claim result.joules >= 60 * 24 * result.grams / 10
   claim result.joules == outflow_of_first(flows.size, @loops, flows)
 
   // Each loop at 380 °C or more may charge the salt with what it holds above 300 °C, and no other.
@@ -176,7 +181,16 @@ pub fn Field.circulate(edit self, flows: [Flow], returned: Size, edit tally: Met
   claim @heat() - old @heat()
     == returned - (old self).outflow(flows).joules - (tally.lost - old tally.lost) + 1_000 * result
 
+  // **Reserve.** If the oil comes back at 60 °C or more, it does so to every loop, so that heat
+  // tracing only makes up what cold cells lose.
+  claim if returned >= 60 * 24 * flows.sum() / 10 { result <= @cold_cells() }
+
   inflows = share(returned, flows.map(flow => u32(oil.max_joules_per_gram * flow)))
+  prove flows.map(flow => u32(oil.max_joules_per_gram * flow)).sum() == 948 * flows.sum()
+  prove if returned >= 144 * flows.sum() {
+    every i, flow in flows { inflows[i] >= 144 * flow }
+  }
+
   var tracing_kj = 0
   for i, flow in flows {
     invariant @loops.sum(each => each.pipe.heat()) - (old @loops).sum(each => each.pipe.heat())
@@ -184,6 +198,9 @@ pub fn Field.circulate(edit self, flows: [Flow], returned: Size, edit tally: Met
         - outflow_of_first(i, old @loops, flows)
         - (tally.lost - old tally.lost)
         + 1_000 * tracing_kj
+    invariant if returned >= 144 * flows.sum() {
+      tracing_kj <= @loops[..i].sum(each => each.pipe.cold_cells())
+    }
 
     upkeep = @loops[i].pipe.circulate(flow, inflows[i])
     tally.lost = plus(tally.lost, upkeep.lost_joules)

@@ -29,6 +29,11 @@ pub fn Pipe.leaving(self, mirror: Position) -> Heat { @cells[(mirror + 1) * cell
 // The joules that the pipe holds.
 pub fn Pipe.heat(self) -> Int { @cells.sum() }
 
+// How many cells are down to 60 °C, to within the kilojoule that heat tracing gives at a time.
+pub spec fn Pipe.cold_cells(self) -> Int { @cells.count(heat => is_cold(heat)) }
+
+spec fn is_cold(heat: Int) -> Bool { heat < 60 * 360_000 + 1_000 }
+
 // The watts that the pipe is losing to the air.
 pub fn Pipe.loss(self) -> Int {
   claim 0 <= result <= cell_count * max_cell_loss
@@ -69,18 +74,35 @@ pub fn Pipe.circulate(edit self, flow: Flow, inflow: Int) -> Upkeep {
   claim @heat()
     == old @heat() + inflow - old @outflow(flow) - result.lost_joules + 1_000 * result.tracing_kj
 
+  // **Reserve.** Heat tracing gives nothing to a cell that isn't cold. And unless the oil comes in
+  // below 60 °C, a cold one gets 1 kJ at most, which covers the 415 W that it loses.
+  claim every i in 0..cell_count {
+    is_cold(@cells[i]) or @cells[i] == (old self).without_tracing(i, flow, inflow)
+  }
+
+  claim if inflow >= 60 * 24 * flow / 10 { result.tracing_kj <= @cold_cells() }
+
   var arriving = inflow, lost = 0, tracing = 0
   for i in 0..cell_count {
     invariant 0 <= tracing <= 2_000 * i
     invariant every later in i..cell_count { @cells[later] == (old @cells)[later] }
     invariant if i > 0 { arriving == oil.carried((old @cells)[i - 1], flow) }
     invariant @heat() == old @heat() + inflow - arriving - lost + 1_000 * tracing
+    invariant if i == 0 { arriving == inflow }
+    invariant every done in 0..i {
+      is_cold(@cells[done]) or @cells[done] == (old self).without_tracing(done, flow, inflow)
+    }
+
+    invariant if inflow >= 144 * flow {
+      arriving >= 144 * flow and tracing <= @cells[..i].count(heat => is_cold(heat))
+    }
 
     heat = @cells[i]
     leaving = oil.carried(heat, flow)
     loss = cell_loss(heat)
     unheated = heat + arriving - leaving - loss
     added = tracing_kj(unheated)
+    prove if arriving >= 144 * flow { added <= 1 }
     @cells[i] = unheated + 1_000 * added
 
     arriving = leaving
@@ -89,6 +111,13 @@ pub fn Pipe.circulate(edit self, flow: Flow, inflow: Int) -> Upkeep {
   }
 
   Upkeep { lost_joules: u32(lost), tracing_kj: u16(tracing) }
+}
+
+// What a cell would hold after one second of flow, if nothing else warmed it.
+spec fn Pipe.without_tracing(self, i: Int, flow: Flow, inflow: Int) -> Int {
+  if i < 0 or i >= cell_count { return 0 }
+  arriving = if i == 0 { inflow } else { oil.carried(@cells[i - 1], flow) }
+  @cells[i] + arriving - oil.carried(@cells[i], flow) - cell_loss(@cells[i])
 }
 
 const max_cell_loss = 11_000

@@ -82,6 +82,17 @@ pub fn Plant.tick(edit self) {
   // freeze protection took.
   claim @tanks.stored_kj() * 1_000 + @last_second.protection
     >= min(old @tanks.stored_kj(), @tanks.reserve_kj()) * 1_000
+  claim @last_second.drained <= max(125 * (old @tanks.hot_grams - 18_000_000 * @tanks.loops), 0)
+
+  // Freeze protection is no way around that. It pays for the tanks' leak of 4 kW a loop, and for
+  // at most 1 kJ to each cell of oil that's down to 60 °C. Nor is oil cooled below 300 °C for
+  // steam, which tracing might then have to make up.
+  claim @last_second.protection + @last_second.heater >= 4_000 * @tanks.loops
+  claim @last_second.protection + @last_second.heater
+    <= 4_000 * @tanks.loops + 1_000 * @field.cold_cells()
+  claim before Field.circulate(loops, given, returned, _) {
+    returned == loops.outflow(given).joules or returned >= 300 * 24 * given.sum() / 10
+  }
 
   claim @last_second.delivered + @last_second.unmet == 1_000 * @demand
   claim before dispatch(_, _, asked) { asked == old @demand }

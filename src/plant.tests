@@ -84,3 +84,25 @@ test "as the oil warms past 300 °C steam begins, and the tanks wait for 380 °C
     expect plant.seconds < hour
   }
 }
+
+// In this sunshine the oil creeps past 300 °C at the safe flow, and can't refill the reserve.
+test "while weak sun makes steam, the reserve pays for the tanks' leak and nothing else" {
+  plant = plant_after(10 * hour, sunshine: 80, demand: 5_000)
+  expect plant.total.delivered > 0
+  expect (plant.total.drained, plant.total.heater) == (0, 0)
+  expect plant.total.protection == 4_000 * 10 * hour
+}
+
+test "while one loop makes steam, another that's shut and cold is only held at 60 °C" {
+  var plant = Plant.new(2)
+  plant.demand = 5_000
+  plant.adjust(:span(0, 0), :sunshine(none, 1_000))
+  plant.adjust(:span(1, 1), :valve(0))
+  plant.run(30 * hour)
+  before = plant.total.protection
+
+  // Each of the cold loop's 16 cells loses 415 W.
+  plant.run(1_000)
+  expect plant.last_second.delivered > 0
+  expect plant.total.protection - before == 1_000 * (2 * 4_000 + 16 * 415)
+}

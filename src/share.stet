@@ -7,6 +7,11 @@ pub fn share(supply: Size, asks: [u32]) -> List<u32> {
   claim every i in 0..asks.size { result[i] <= asks[i] }
   claim result.sum() == min(supply, asks.sum())
 
+  // None gets less than its exact fraction, rounded down.
+  claim every i in 0..asks.size {
+    result[i] == asks[i] or (result[i] + 1) * asks.sum() > supply * asks[i]
+  }
+
   asked = asks.sum(ask => i128(ask))
   if asked <= supply { return copy asks }
 
