@@ -9,9 +9,18 @@ import shared_state
 import tasks
 import server/listener
 import ./plant { Plant }
+import ./protocol
 import ./simulation { Shared }
 import ./talk
 import ./units { LoopCount }
+
+// **Wind.** Nothing in the server sets the wind, except to the speed in a request that it has read.
+claim before Plant.set_wind(_, speed) inside talk.respond {
+  last protocol.parse returned request and request == :order(:wind(speed))
+}
+
+// The plant is never swapped for a fresh one, which would be calm and have its reserve back.
+claim before Plant.new(_) { not listener.serve called }
 
 data Options is cli.Cli {
   listen: net.Address,   // where clients connect

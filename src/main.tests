@@ -173,6 +173,29 @@ test "the wind is high from 14 m/s until it has dropped to 10" {
   })
 }
 
+test "no order but WIND ends a high wind, and neither does time" {
+  with_server(() => {
+    speed = each(11, 13, 14)
+    order(["SUN all 900", "WIND 14", "WIND {speed}"])
+    for request in [
+      "CLOUD 50 1 10",
+      "CLEAR",
+      "SUN all 1000",
+      "DEMAND 3000",
+      "STOW all",
+      "TRACK all",
+      "VALVE all 100",
+      "PUMP 100",
+      "PACE 5",
+      "PACE 0",
+      "STEP 60",
+    ] {
+      expect send("a", request).starts_with("OK")
+      expect (status("wind_ms"), status("high_wind")) == ("{speed}", "yes")
+    }
+  })
+}
+
 test "a refused request is told why, and changes nothing" {
   with_server(() => {
     before = (send("a", "STATUS"), send("a", "LOOPS"))

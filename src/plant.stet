@@ -9,13 +9,13 @@ import ./oil { Flow }
 import ./salt { Tanks }
 import ./sky { Cloud, Sky }
 import ./units { LoopCount, Percent }
-import ./wind { Wind }
+import ./wind { Speed, Wind }
 
 // How many seconds are simulated in each real one. At 0, only a step moves the time.
 pub type Pace = Int where 0 <= it <= 3_600
 
 pub type Plant {
-  pub wind: Wind,
+  pub readonly wind: Wind,
   pub demand: Demand = 0,
   pub pace: Pace = 0,
   pub readonly sky: Sky,
@@ -40,6 +40,9 @@ pub type Plant {
     @tanks.hot_grams + @tanks.cold_grams == old @tanks.hot_grams + old @tanks.cold_grams
   }
 
+  // **Wind.** Neither time nor any other order changes it.
+  claim every method except [set_wind] { @wind == old @wind }
+
 pub fn Plant.new(loops: LoopCount) -> Plant {
   field = Field.new(loops)
   tanks = Tanks.new(loops)
@@ -50,6 +53,8 @@ pub fn Plant.new(loops: LoopCount) -> Plant {
 pub fn Plant.adjust(edit self, selection: Selection, adjustment: Adjustment) {
   @field.adjust(selection, adjustment)
 }
+
+pub fn Plant.set_wind(edit self, speed: Speed) { @wind.blow(speed) }
 
 pub fn Plant.limit_pump(edit self, available: Percent) { @field.pump = available }
 

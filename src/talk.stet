@@ -64,8 +64,16 @@ fn answer(plant: Plant, poll: Poll) -> Text {
 }
 
 fn obey(edit plant: Plant, order: Order) {
+  // **Wind.** Only a WIND order changes it, and only one of 10 m/s or less ends a high wind.
+  claim if order is :wind(speed) {
+    plant.wind.speed == speed
+      and plant.wind.is_high == (speed >= 14 or (old plant.wind.is_high and speed > 10))
+  } else {
+    plant.wind == old plant.wind
+  }
+
   match order {
-    :wind(speed) => plant.wind.blow(speed)
+    :wind(speed) => plant.set_wind(speed)
     :cloud(cloud) => plant.add_cloud(cloud)
     :clear => plant.clear_sky()
     :demand(kw) => plant.demand = kw
