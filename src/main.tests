@@ -54,6 +54,19 @@ test "high wind stows every mirror at once, and orders wait until it drops" {
   })
 }
 
+test "at 11 to 13 m/s, the loops show a falling wind as high and a rising one as not" {
+  with_server(() => {
+    speed = each(11, 12, 13)
+    order(["SUN all 900", "WIND {speed}"])
+    expect loops("focus").all(focus => focus == "100,100,100,100")
+
+    order(["WIND 14", "WIND {speed}"])
+    expect loops("focus") == ["0,0,0,0", "0,0,0,0", "0,0,0,0"]
+    expect loops("why").all(why => why == "wind,wind,wind,wind")
+    expect loops("flow_kgs") == ["2.000", "2.000", "2.000"]
+  })
+}
+
 test "a loop that loses its flow turns its mirrors away at once" {
   with_server(() => {
     order(["SUN all 900", "VALVE 1 16", "VALVE 2 17"])

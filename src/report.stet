@@ -55,6 +55,13 @@ pub fn energy(plant: Plant) -> Text {
 }
 
 pub fn loops(plant: Plant, selection: Selection) -> Text {
+  // **Wind** and **flow.** Each aim that's shown is worked out as the next second's will be: from
+  // whether the wind is high, which its speed alone doesn't say, and from that loop's own flow.
+  claim before HeatLoop.aim(shown, _, flow, is_windy) {
+    is_windy == plant.wind.is_high
+      and any i, each in plant.field.loops { shown == each and flow == plant.flows()[i] }
+  }
+
   (start, end) = plant.field.bounds(selection)
   flows = plant.flows()
   var reply = "OK {end - start}"
@@ -66,6 +73,8 @@ pub fn loops(plant: Plant, selection: Selection) -> Text {
 }
 
 fn one_loop(shown: HeatLoop, flow: Flow, is_windy: Bool) -> Text {
+  claim before HeatLoop.aim(aimed, _, given, _) { aimed == shown and given == flow }
+
   [
     "valve={shown.valve}",
     "flow_kgs={fixed(flow, 3)}",
