@@ -130,6 +130,11 @@ pub fn Field.collect(edit self, flows: [Flow], is_windy: Bool, edit tally: Meter
     if is_windy or flows[i] < 2_000 { @loops[i].pipe.heat() == (old @loops)[i].pipe.heat() }
   }
 
+  // Each loop's oil gets just the sunshine that its mirrors were aimed for.
+  claim every i, before in old @loops {
+    @loops[i].pipe.heat() == before.pipe.heat() + before.aimed_power(4, flows[i], is_windy)
+  }
+
   for i in 0..flows.size { @loops[i].collect(flows[i], is_windy, edit tally) }
 }
 

@@ -91,12 +91,25 @@ pub fn HeatLoop.aim(self, at: Position, flow: Flow, is_windy: Bool) -> Aim {
   })
 }
 
+// The watts that the first few mirrors give the oil, if they're aimed as a poll would show.
+pub spec fn HeatLoop.aimed_power(self, mirrors: Int, flow: Flow, is_windy: Bool) -> Int {
+  if mirrors <= 0 or mirrors > mirror_count { return 0 }
+  at = mirrors - 1
+  @aimed_power(at, flow, is_windy) + mirror.power(@sunshine(at), @aim(at, flow, is_windy).focus)
+}
+
 // Aims each mirror, and gives the oil one second of its sunshine.
 pub fn HeatLoop.collect(edit self, flow: Flow, is_windy: Bool, edit tally: Meters) {
   claim if is_windy or flow < 2_000 { @pipe.heat() == old @pipe.heat() }
   claim @pipe.heat() - old @pipe.heat() == tally.absorbed() - old tally.absorbed()
+  claim @pipe.heat() == old @pipe.heat() + (old self).aimed_power(mirror_count, flow, is_windy)
 
   for at in 0..mirror_count {
+    invariant @pipe.heat() == old @pipe.heat() + (old self).aimed_power(at, flow, is_windy)
+    invariant every i in 4 * at..16 { @pipe.cells[i] == (old @pipe).cells[i] }
+
+    prove @pipe.headroom(at) == (old @pipe).headroom(at)
+    prove @aim(at, flow, is_windy) == (old self).aim(at, flow, is_windy)
     sunshine = @sunshine(at)
     aim = @aim(at, flow, is_windy)
     @pipe.absorb(at, mirror.cell_gain(sunshine, aim.focus))

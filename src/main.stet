@@ -8,6 +8,8 @@ import net
 import shared_state
 import tasks
 import server/listener
+import ./field { Field }
+import ./pipe { Pipe }
 import ./plant { Plant }
 import ./protocol
 import ./simulation { Shared }
@@ -18,6 +20,9 @@ import ./units { LoopCount }
 claim before Plant.set_wind(_, speed) inside talk.respond {
   last protocol.parse returned request and request == :order(:wind(speed))
 }
+
+// Sunshine has no way into the oil that goes around the mirrors' rules.
+claim never uses Pipe.absorb except [Field.collect]
 
 // The plant is never swapped for a fresh one, which would be calm and have its reserve back.
 claim before Plant.new(_) { not listener.serve called }

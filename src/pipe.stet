@@ -60,6 +60,9 @@ pub fn Pipe.headroom(self, mirror: Position) -> Int {
 pub fn Pipe.absorb(edit self, mirror: Position, joules: Int) {
   require 0 <= joules <= @headroom(mirror)
   claim @heat() == old @heat() + cells_per_mirror * joules
+  claim every i in 0..cell_count {
+    @cells[i] == (old @cells)[i] + if i / cells_per_mirror == mirror { joules } else { 0 }
+  }
 
   at = mirror * cells_per_mirror
   for i in 0..cells_per_mirror { @cells[at + i] += joules }

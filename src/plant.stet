@@ -78,9 +78,13 @@ pub fn Plant.tick(edit self) {
   // **Wind.** In a high wind, no sunshine reaches the oil.
   claim if old @wind.speed >= 14 or old @wind.is_high { @total.absorbed() == old @total.absorbed() }
 
-  // **Flow.** The mirrors are aimed for the same flows that then move the oil, and that polls
-  // showed.
-  claim before Field.collect(_, given, _, _) { given == (old self).flows() }
+  // **Flow.** The mirrors are aimed once, just as polls showed, and for the same flows that then
+  // move the oil.
+  claim Field.collect.calls.size == 1
+  claim before Field.collect(loops, given, is_windy, _) {
+    loops == old @field and given == (old self).flows() and is_windy == old @wind.is_high
+  }
+
   claim before Field.circulate(_, given, _, _) { given == (old self).flows() }
 
   // **Reserve.** The tanks never end up under their reserve, or further under it, by more than what
