@@ -67,8 +67,33 @@ pub fn Field.bounds(self, selection: Selection) -> (Size, Size) {
   }
 }
 
+// Whether every valve, order and sunshine is set as it is in `other`.
+pub spec fn Field.has_settings_of(self, other: Field) -> Bool {
+  @loops.size == other.loops.size and every i, each in @loops {
+    each.valve == other.loops[i].valve and each.settings == other.loops[i].settings
+  }
+}
+
+// Whether this is `before` with the selected loops adjusted, and the others left alone.
+pub spec fn Field.is_adjusted(
+  self,
+  before: Field,
+  selection: Selection,
+  adjustment: Adjustment,
+) -> Bool {
+  @loops.size == before.loops.size and every i, each in @loops {
+    if selection is :span(first, last) and not (first <= i <= last) {
+      each == before.loops[i]
+    } else {
+      each.is_adjusted(before.loops[i], adjustment)
+    }
+  }
+}
+
 pub fn Field.adjust(edit self, selection: Selection, adjustment: Adjustment) {
   claim @heat() == old @heat()
+  claim fails == (selection is :span(_, last) and last >= old @loops.size)
+  claim if succeeds { @is_adjusted(old self, selection, adjustment) } else { self == old self }
 
   (start, end) = @bounds(selection)
   for i in start..end { @loops[i].adjust(adjustment) }

@@ -29,8 +29,26 @@ pub fn HeatLoop.new() -> HeatLoop {
   HeatLoop { settings: [Setting {}; mirror_count], pipe: Pipe.new() }
 }
 
+// Whether this is `before` with the adjustment made, and nothing else changed.
+pub spec fn HeatLoop.is_adjusted(self, before: HeatLoop, adjustment: Adjustment) -> Bool {
+  @pipe == before.pipe
+    and @daylight == before.daylight
+    and @valve == (if adjustment is :valve(opening) { opening } else { before.valve })
+    and every i in 0..mirror_count {
+      @settings[i] == match adjustment {
+        :sunshine(at, sunshine) if at is none or at == i => Setting {
+          ..before.settings[i],
+          sunshine,
+        }
+        :order(at, order) if at is none or at == i => Setting { ..before.settings[i], order }
+        else => before.settings[i]
+      }
+    }
+}
+
 pub fn HeatLoop.adjust(edit self, adjustment: Adjustment) {
   claim @pipe == old @pipe
+  claim @is_adjusted(old self, adjustment)
 
   match adjustment {
     :sunshine(at, sunshine) => for i in positions(at) { @settings[i].sunshine = sunshine }

@@ -115,6 +115,10 @@ pub fn Plant.tick(edit self) {
   claim @last_second.heater == 0 or @tanks.hot_grams == 0
   claim @seconds == old @seconds + 1
 
+  // Time undoes no order.
+  claim @field.has_settings_of(old @field)
+  claim @field.pump == old @field.pump and @demand == old @demand
+
   flows = @flows()
   var second = Meters {}
   @field.collect(flows, @wind.is_high, edit second)

@@ -72,6 +72,18 @@ fn obey(edit plant: Plant, order: Order) {
     plant.wind == old plant.wind
   }
 
+  // The limits that the other rules speak of are the ones that were ordered, and only those.
+  claim plant.field.pump == if order is :pump(available) { available } else { old plant.field.pump }
+  claim plant.demand == if order is :demand(kw) { kw } else { old plant.demand }
+  claim if order is :adjust(selection, adjustment) and succeeds {
+    plant.field.is_adjusted(old plant.field, selection, adjustment)
+  } else {
+    plant.field.has_settings_of(old plant.field)
+  }
+
+  // **Salt** and **energy.** No order moves any salt, or touches a meter.
+  claim plant.tanks == old plant.tanks and plant.total == old plant.total
+
   match order {
     :wind(speed) => plant.set_wind(speed)
     :cloud(cloud) => plant.add_cloud(cloud)
