@@ -22,6 +22,7 @@ pub fn dispatch(edit tanks: Tanks, offer: Offer, demand: Demand) -> Dispatch {
 
   claim tanks.loops == old tanks.loops
   claim tanks.stored_kj() == old tanks.stored_kj() + result.oil_to_salt - result.salt_to_steam
+  claim tanks.hot_grams == old tanks.hot_grams + 8 * (result.oil_to_salt - result.salt_to_steam)
   claim result.oil_to_steam + result.oil_to_salt <= offer.kj and steam <= demand
   claim result.oil_to_salt == 0 or result.salt_to_steam == 0
   claim result.oil_to_salt <= offer.chargeable_kj
@@ -29,16 +30,25 @@ pub fn dispatch(edit tanks: Tanks, offer: Offer, demand: Demand) -> Dispatch {
   // **Reserve.** Whatever the demand, steam neither dips into the reserve nor lowers a short one.
   claim tanks.hot_grams >= min(old tanks.hot_grams, 18_000_000 * tanks.loops)
 
+  // A short reserve is refilled before any steam is made, as far as the oil and the exchanger
+  // allow.
+  claim if steam > 0 and tanks.hot_grams < 18_000_000 * tanks.loops {
+    result.oil_to_salt == min(Int(offer.chargeable_kj), 1_500 * tanks.loops)
+  }
+
+  claim max(result.oil_to_salt, result.salt_to_steam) <= 1_500 * tanks.loops
+
   // Steam only goes short once the oil is spent, and the tanks are giving all that they may.
   claim if steam < demand {
     result.oil_to_steam + result.oil_to_salt == offer.kj
-      and (tanks.spare_kj() == 0 or result.salt_to_steam == tanks.exchanger_kw())
+      and (tanks.hot_grams <= 18_000_000 * tanks.loops
+        or result.salt_to_steam == 1_500 * tanks.loops)
   }
 
   // Hot oil only keeps its heat once the tanks are taking all that they can.
   claim if result.oil_to_salt < offer.chargeable_kj
       and result.oil_to_steam + result.oil_to_salt < offer.kj {
-    tanks.room_kj() == 0 or result.oil_to_salt == tanks.exchanger_kw()
+    tanks.cold_grams == 0 or result.oil_to_salt == 1_500 * tanks.loops
   }
 
   offered = Int(offer.kj)

@@ -26,6 +26,21 @@ pub spec fn Meters.absorbed(self) -> Int {
   @sunshine - @spills.order - @spills.wind - @spills.flow - @spills.heat
 }
 
+pub spec fn Meters.is_sum(self, a: Meters, b: Meters) -> Bool {
+  @sunshine == a.sunshine + b.sunshine
+    and @spills.order == a.spills.order + b.spills.order
+    and @spills.wind == a.spills.wind + b.spills.wind
+    and @spills.flow == a.spills.flow + b.spills.flow
+    and @spills.heat == a.spills.heat + b.spills.heat
+    and @lost == a.lost + b.lost
+    and @delivered == a.delivered + b.delivered
+    and @unmet == a.unmet + b.unmet
+    and @charged == a.charged + b.charged
+    and @drained == a.drained + b.drained
+    and @protection == a.protection + b.protection
+    and @heater == a.heater + b.heater
+}
+
 pub fn Meters.add(edit self, more: Meters) {
   @sunshine = plus(@sunshine, more.sunshine)
   @spills.count(:order, more.spills.order)
@@ -41,7 +56,11 @@ pub fn Meters.add(edit self, more: Meters) {
   @heater = plus(@heater, more.heater)
 }
 
-pub fn Spills.total(self) -> Joules { plus(plus(@order, @wind), plus(@flow, @heat)) }
+pub fn Spills.total(self) -> Joules {
+  claim result == @order + @wind + @flow + @heat
+
+  plus(plus(@order, @wind), plus(@flow, @heat))
+}
 
 pub fn Spills.count(edit self, reason: Reason, joules: Joules) {
   match reason {

@@ -35,7 +35,8 @@ pub type Plant {
   claim 1_000 * (@tanks.stored_kj() - @tanks.reserve_kj())
     == @total.charged - @total.drained - @total.protection
 
-  // **Salt.** The tanks are never swapped for others.
+  // **Salt.** The tanks are sized to the field, and are never swapped for others.
+  claim @tanks.hot_grams + @tanks.cold_grams == 180_000_000 * @field.loops.size
   claim every method {
     @tanks.hot_grams + @tanks.cold_grams == old @tanks.hot_grams + old @tanks.cold_grams
   }
@@ -44,6 +45,8 @@ pub type Plant {
   claim every method except [set_wind] { @wind == old @wind }
 
 pub fn Plant.new(loops: LoopCount) -> Plant {
+  claim result.field.loops.size == loops
+
   field = Field.new(loops)
   tanks = Tanks.new(loops)
   starting_heat = field.heat() + joules(tanks.stored_kj())
@@ -114,6 +117,9 @@ pub fn Plant.tick(edit self) {
 
   claim @last_second.heater == 0 or @tanks.hot_grams == 0
   claim @seconds == old @seconds + 1
+
+  // So what's claimed of the last second is also true of what the totals gained.
+  claim @total.is_sum(old @total, @last_second)
 
   // Time undoes no order.
   claim @field.has_settings_of(old @field)
