@@ -1,7 +1,20 @@
 // Sends generated commands, and checks the rules on nothing but what a client can read.
 
-type Which = all | first | second | first_two
-type Level = zero | low | half | full
+table Which | spelled: Str | start: Int | end: Int {
+  all       | "all"        | 0          | 3
+  first     | "1"          | 0          | 1
+  second    | "2"          | 1          | 2
+  first_two | "1-2"        | 0          | 2
+}
+
+// Four amounts of each thing, with some on either side of a rule's limit.
+table Level | sun: Int | order: Int | valve: Int | pump: Int | demand: Int | wind: Int | shade: Int
+    | seconds: Int {
+  zero | 0     | 0   | 0   | 0   | 0          | 0   | 0   | 1
+  low  | 150   | 1   | 16  | 10  | 1          | 12  | 30  | 7
+  half | 700   | 50  | 17  | 50  | 3_000      | 14  | 80  | 100
+  full | 1_400 | 100 | 100 | 100 | 10_000_000 | 150 | 100 | 900
+}
 
 type Action =
   | sun(Which, Level)
@@ -12,30 +25,78 @@ type Action =
   | demand(Level)
   | wind(Level)
   | cloud(Level)
+  | clear
   | step(Level)
-
-table spelled(which: Which) -> Str {
-  :all       => "all"
-  :first     => "1"
-  :second    => "2"
-  :first_two => "1-2"
-}
-
-fn pick(level: Level, amounts: [Int; 4]) -> Int { amounts[Int(level)] }
 
 fn request_for(action: Action) -> Text {
   match action {
-    :sun(which, level) => "SUN {spelled(which)} {pick(level, [0, 150, 700, 1_400])}"
-    :dark_mirror(which) => "SUN {spelled(which)}.3 0"
-    :track(which, level) => "TRACK {spelled(which)} {pick(level, [0, 1, 50, 100])}"
-    :valve(which, level) => "VALVE {spelled(which)} {pick(level, [0, 16, 17, 100])}"
-    :pump(level) => "PUMP {pick(level, [0, 10, 50, 100])}"
-    :demand(level) => "DEMAND {pick(level, [0, 1, 3_000, 10_000_000])}"
-    :wind(level) => "WIND {pick(level, [0, 12, 14, 150])}"
-    :cloud(level) => "CLOUD {pick(level, [0, 30, 80, 100])} 2 20"
-    :step(level) => "STEP {pick(level, [1, 7, 100, 900])}"
+    :sun(which, level) => "SUN {which.spelled} {level.sun}"
+    :dark_mirror(which) => "SUN {which.spelled}.3 0"
+    :track(which, level) => "TRACK {which.spelled} {level.order}"
+    :valve(which, level) => "VALVE {which.spelled} {level.valve}"
+    :pump(level) => "PUMP {level.pump}"
+    :demand(level) => "DEMAND {level.demand}"
+    :wind(level) => "WIND {level.wind}"
+    :cloud(level) => "CLOUD {level.shade} 2 20"
+    :clear => "CLEAR"
+    :step(level) => "STEP {level.seconds}"
   }
 }
+
+// What an engineer who has read README.md would expect, having kept a log of the requests. It
+// shares no code with the plant, so that the reports aren't judged by their own word.
+data Logbook {
+  sun: [[Int; 4]; 3] = [[0; 4]; 3],
+  orders: [Int; 3] = [100; 3],
+  valves: [Int; 3] = [100; 3],
+  pump: Int = 100,
+  demand: Int = 0,
+  winds: List<Int> = [0],
+  clouds: List<LoggedCloud> = [],
+  seconds: Int = 0,
+}
+
+data LoggedCloud { shade: Int, sent_at: Int }
+
+fn Logbook.note(edit self, action: Action) {
+  match action {
+    :sun(which, level) => for i in which.start..which.end { @sun[i] = [level.sun; 4] }
+    :dark_mirror(which) => for i in which.start..which.end { @sun[i][2] = 0 }
+    :track(which, level) => for i in which.start..which.end { @orders[i] = level.order }
+    :valve(which, level) => for i in which.start..which.end { @valves[i] = level.valve }
+    :pump(level) => @pump = level.pump
+    :demand(level) => @demand = level.demand
+    :wind(level) => @winds.push(level.wind)
+    :cloud(level) => @clouds.push(LoggedCloud { shade: level.shade, sent_at: @seconds })
+    :clear => @clouds.clear()
+    :step(level) => @seconds += level.seconds
+  }
+}
+
+// The latest speed outside 11 to 13 m/s decides it.
+fn Logbook.is_windy(self) -> Bool {
+  @winds.last_where(speed => speed is not 11..=13) is some(speed) and speed >= 14
+}
+
+// Each cloud is 40 steps wide and moves by one a second, and a loop is 20 steps wide.
+fn Logbook.sunshine(self, index: Int) -> List<Int> {
+  var light = 100
+  for cloud in @clouds {
+    front = @seconds - cloud.sent_at
+    steps = List.filled_by(20, step => 20 * index + step)
+    covered = steps.count(step => front - 40 <= step < front)
+    light = light * (100 - cloud.shade * covered / 20) / 100
+  }
+
+  @sun[index].map(sun => sun * light / 100)
+}
+
+// The watts that a loop's mirrors give, each of which is 600 m² over four cells.
+fn watts(sunshine: [Int], focuses: [Int]) -> Int {
+  List.filled_by(4, at => 4 * (150 * sunshine[at] * focuses[at] / 100)).sum()
+}
+
+fn Logbook.usable_watts(self, index: Int) -> Int { watts(@sunshine(index), [@orders[index]; 4]) }
 
 fn send(edit plant: Plant, request: Str) {
   match protocol.parse(request) {
@@ -57,6 +118,8 @@ fn readings(line: Str, name: Str) -> List<Int> {
 
 fn joules(energy: Str, name: Str) -> Int { readings(energy, "{name}_mj")[0] }
 
+fn gain(before: Str, after: Str, name: Str) -> Int { joules(after, name) - joules(before, name) }
+
 fn expect_safe_loops(plant: Plant) {
   status = answer(plant, :status)
   var total_flow = 0
@@ -75,6 +138,52 @@ fn expect_safe_loops(plant: Plant) {
   expect readings(status, "hot_salt_kg")[0] + readings(status, "cold_salt_kg")[0] == 540_000_000
 }
 
+fn expect_as_logged(plant: Plant, log: Logbook) {
+  status = answer(plant, :status)
+  expect ["time_s", "wind_ms", "pump", "demand_kw"].map(name => readings(status, name)[0])
+    == [log.seconds, log.winds[log.winds.size - 1], log.pump, log.demand]
+  expect status.contains(" high_wind=yes ") == log.is_windy()
+
+  for i, line in answer(plant, :loops(:all)).lines()[1..] {
+    expect readings(line, "valve") == [log.valves[i]]
+    expect readings(line, "order") == [log.orders[i]; 4]
+    expect readings(line, "sun_wm2") == log.sunshine(i)
+
+    reasons = (line.cut_last('=').1 else panic("a reason")).split(',').list()
+    for at, focus in readings(line, "focus") {
+      if log.is_windy() {
+        expect (focus, reasons[at]) == (0, "wind")
+      } else if readings(line, "flow_kgs")[0] < 2_000 {
+        expect (focus, reasons[at]) == (0, "flow")
+      } else {
+        expect focus <= log.orders[i]
+        expect reasons[at] == if focus == log.orders[i] { "order" } else { "heat" }
+      }
+    }
+  }
+}
+
+fn expect_sunniest_served(plant: Plant, log: Logbook) {
+  flows = answer(plant, :loops(:all)).lines()[1..].map(line => readings(line, "flow_kgs")[0])
+  open = [0, 1, 2].filter(i => 120 * log.valves[i] >= 2_000)
+  served = open.filter(i => flows[i] >= 2_000)
+  expect served.size == min(open.size, 330 * log.pump / 2_000)
+  for dry in open.filter(i => not served.has(i)) {
+    expect served.all(i => log.usable_watts(i) >= log.usable_watts(dry))
+  }
+}
+
+// The next second has to collect just what LOOPS says that the mirrors are aimed for.
+fn expect_aimed_as_shown(plant: Plant, log: Logbook) {
+  lines = answer(plant, :loops(:all)).lines()[1..]
+  var later = copy plant
+  later.tick()
+  (before, after) = (answer(plant, :energy), answer(later, :energy))
+  expect gain(before, after, "sunshine") - gain(before, after, "spilled")
+    == lines.sum(line => watts(readings(line, "sun_wm2"), readings(line, "focus")))
+  expect gain(before, after, "delivered") + gain(before, after, "unmet") == 1_000 * log.demand
+}
+
 fn expect_honest_energy(before: Str, after: Str) {
   sources = ["start", "sunshine", "heater"]
   uses = ["delivered", "spilled", "lost", "stored", "oil"]
@@ -85,7 +194,7 @@ fn expect_honest_energy(before: Str, after: Str) {
     == joules(after, "reserve") + joules(after, "charged")
 
   // Only freeze protection may take the tanks below their reserve.
-  protection = joules(after, "protection") - joules(before, "protection")
+  protection = gain(before, after, "protection")
   expect joules(after, "stored") + protection >= min(joules(before, "stored"), 6_750_000_000)
 }
 
@@ -106,10 +215,15 @@ test "whatever the engineers do, the reports keep the rules" (
   actions: List<Action>,
 ) {
   var plant = if is_warm { copy warm_plant } else { Plant.new(3) }
+  var log = if is_warm { Logbook { sun: [[1_000; 4]; 3], seconds: 540 } } else { Logbook {} }
   for action in actions.first_items(100) {
     before = answer(plant, :energy)
     send(edit plant, request_for(action))
+    log.note(action)
+    expect_as_logged(plant, log)
     expect_safe_loops(plant)
+    expect_sunniest_served(plant, log)
+    expect_aimed_as_shown(plant, log)
     expect_honest_energy(before, answer(plant, :energy))
   }
 }
