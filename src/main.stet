@@ -25,7 +25,7 @@ claim before Plant.set_wind(_, speed) inside talk.respond {
 claim never uses Pipe.absorb except [Field.collect]
 
 // The plant is never swapped for a fresh one, which would be calm and have its reserve back.
-claim before Plant.new(_) { not listener.serve called }
+claim before Plant.new(_) { not Plant.new called }
 
 data Options is cli.Cli {
   listen: net.Address,   // where clients connect
