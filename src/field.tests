@@ -90,15 +90,19 @@ test "a short pump counts only the sunshine that the clouds and the orders let t
   expect stowed.served(1) == [false, true]
 }
 
-// The oil that leaves loops with these outlets, at 10 kg/s from each.
-fn stream_from(outlets: [Heat]) -> Stream {
+fn field_with(outlets: [Heat]) -> Field {
   var field = Field.new(outlets.size)
   for i, outlet in outlets {
     edit pipe = field.loops[i].pipe
     pipe.absorb(3, outlet - pipe.outlet())
   }
 
-  field.outflow(List<Flow>.filled(outlets.size, 10_000))
+  field
+}
+
+// The oil that leaves loops with these outlets, at 10 kg/s from each.
+fn stream_from(outlets: [Heat]) -> Stream {
+  field_with(outlets).outflow(List<Flow>.filled(outlets.size, 10_000))
 }
 
 fn heat_at(degrees: Int) -> Heat { degrees * oil.cell_joules_per_degree }
@@ -119,4 +123,9 @@ test "steam gets only what the mixed oil holds above 300 °C" {
   expect stream_from([heat_at(each(200, 299, 300))]).offer().kj == 0
   expect stream_from([heat_at(301)]).offer().kj == 24
   expect stream_from([heat_at(390), heat_at(220)]).offer().kj == 240
+}
+
+test "the mixed outlet weighs each loop by its flow" {
+  field = field_with([heat_at(300), heat_at(390), heat_at(200)])
+  expect field.mixed_outlet([2_000, 4_000, 0]) == heat_at(360)
 }

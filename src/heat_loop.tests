@@ -49,3 +49,7 @@ test "a dark or stowed loop wants just the safe flow" {
   expect loop_in(1_000, 0).wanted_flow(false) == 2_000
   expect loop_in(1_000).wanted_flow(true) == 2_000
 }
+
+test "mirrors that are ordered to half focus want the flow of half the sunshine" {
+  expect loop_in(1_000, 50).wanted_flow(false) == loop_in(500).wanted_flow(false) > 2_000
+}
