@@ -267,6 +267,31 @@ test "a line that isn't a command closes the connection, and the lines after it 
   })
 }
 
+test "a line may have 1,024 bytes, and no more" {
+  with_server(() => {
+    expect send("a", "WIND 7".pad_end(1_024)) == "OK"
+    expect send("a", "WIND 8".pad_end(1_025)) == "ERR long"
+    expect status("wind_ms") == "7"
+  })
+}
+
+test "a client may be silent for 30 minutes, and is then disconnected" {
+  with_server(() => {
+    expect send("a", "CLEAR") == "OK"
+    wait(29m, jumps: 10)
+    expect not write_bytes("a", "", 1s).is_closed()
+
+    wait(2m, jumps: 10)
+    expect write_bytes("a", "", 1s).is_closed()
+  })
+}
+
+test "the field has 8 loops by default" {
+  scenarios.run(main, settings: ["--listen", "127.0.0.1:8090"], () => {
+    expect loops("valve").size == 8
+  })
+}
+
 test "a shutdown doesn't wait for an idle client, or for the running plant" {
   with_server(() => {
     expect send("a", "PACE 60") == "OK"

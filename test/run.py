@@ -94,7 +94,14 @@ def a_field_of_no_loops_or_too_many_is_refused():
         assert subprocess.run(command, capture_output=True, timeout=10).returncode == 2
 
 
+def a_port_that_is_taken_is_a_failure():
+    with server():
+        command = [os.environ["PROGRAM"], "--listen", f"127.0.0.1:{PORT}"]
+        assert subprocess.run(command, capture_output=True, timeout=30).returncode == 1
+
+
 many_clients_step_one_plant()
 the_largest_field_runs_the_longest_step_and_still_takes_orders()
 a_shutdown_cuts_a_long_step_short()
 a_field_of_no_loops_or_too_many_is_refused()
+a_port_that_is_taken_is_a_failure()
