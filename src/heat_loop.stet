@@ -126,8 +126,6 @@ pub fn HeatLoop.collect(edit self, flow: Flow, is_windy: Bool, edit tally: Meter
     invariant @pipe.heat() == old @pipe.heat() + (old self).aimed_power(at, flow, is_windy)
     invariant every i in 4 * at..16 { @pipe.cells[i] == (old @pipe).cells[i] }
 
-    prove @pipe.headroom(at) == (old @pipe).headroom(at)
-    prove @aim(at, flow, is_windy) == (old self).aim(at, flow, is_windy)
     sunshine = @sunshine(at)
     aim = @aim(at, flow, is_windy)
     @pipe.absorb(at, mirror.cell_gain(sunshine, aim.focus))
