@@ -2,6 +2,7 @@
 """Checks the built server over real sockets. The test runner sets PROGRAM and PORT."""
 import contextlib
 import os
+import signal
 import socket
 import subprocess
 import time
@@ -88,6 +89,22 @@ def a_shutdown_cuts_a_long_step_short():
         assert process.wait(10) == 0
 
 
+def a_plant_that_falls_behind_its_pace_does_not_catch_up():
+    with server() as process:
+        engineer, stall = Client(), 5
+        started = time.monotonic()
+        engineer.ask("PACE 1")
+        process.send_signal(signal.SIGSTOP)
+        time.sleep(stall)
+        process.send_signal(signal.SIGCONT)
+        time.sleep(0.3)
+        engineer.ask("PACE 0")
+        running = time.monotonic() - started - stall
+
+        # One second may fall due just before the stall, one during it, and one as it ends.
+        assert int(engineer.ask("STATUS")["time_s"]) <= running + 3
+
+
 def a_field_of_no_loops_or_too_many_is_refused():
     for loops in ["0", "1001"]:
         command = [os.environ["PROGRAM"], "--listen", f"127.0.0.1:{PORT}", "--loops", loops]
@@ -103,5 +120,6 @@ def a_port_that_is_taken_is_a_failure():
 many_clients_step_one_plant()
 the_largest_field_runs_the_longest_step_and_still_takes_orders()
 a_shutdown_cuts_a_long_step_short()
+a_plant_that_falls_behind_its_pace_does_not_catch_up()
 a_field_of_no_loops_or_too_many_is_refused()
 a_port_that_is_taken_is_a_failure()
