@@ -5,6 +5,7 @@ import ./dispatch { Offer }
 import ./heat_loop { Adjustment, HeatLoop }
 import ./meters { Meters, plus }
 import ./oil { Flow, Heat }
+import ./pipe { mirror_count }
 import ./pump
 import ./share { share }
 import ./sky { Sky }
@@ -157,7 +158,8 @@ pub fn Field.collect(edit self, flows: [Flow], is_windy: Bool, edit tally: Meter
 
   // Each loop's oil gets just the sunshine that its mirrors were aimed for.
   claim every i, before in old @loops {
-    @loops[i].pipe.heat() == before.pipe.heat() + before.aimed_power(4, flows[i], is_windy)
+    @loops[i].pipe.heat()
+      == before.pipe.heat() + before.aimed_power(mirror_count, flows[i], is_windy)
   }
 
   for i in 0..flows.size { @loops[i].collect(flows[i], is_windy, edit tally) }
@@ -216,6 +218,8 @@ pub fn Field.circulate(edit self, flows: [Flow], returned: Size, edit tally: Met
   claim if returned >= 60 * 24 * flows.sum() / 10 { result <= @cold_cells() }
 
   inflows = share(returned, flows.map(flow => u32(oil.max_joules_per_gram * flow)))
+
+  // A gram holds 948 J at 395 °C, and 144 J at 60 °C.
   prove flows.map(flow => u32(oil.max_joules_per_gram * flow)).sum() == 948 * flows.sum()
   prove if returned >= 144 * flows.sum() {
     every i, flow in flows { inflows[i] >= 144 * flow }

@@ -124,7 +124,9 @@ pub fn HeatLoop.collect(edit self, flow: Flow, is_windy: Bool, edit tally: Meter
 
   for at in 0..mirror_count {
     invariant @pipe.heat() == old @pipe.heat() + (old self).aimed_power(at, flow, is_windy)
-    invariant every i in 4 * at..16 { @pipe.cells[i] == (old @pipe).cells[i] }
+    invariant every i in pipe.cells_per_mirror * at..@pipe.cells.size {
+      @pipe.cells[i] == (old @pipe).cells[i]
+    }
 
     sunshine = @sunshine(at)
     aim = @aim(at, flow, is_windy)

@@ -96,6 +96,7 @@ pub fn Pipe.circulate(edit self, flow: Flow, inflow: Int) -> Upkeep {
       is_cold(@cells[done]) or @cells[done] == (old self).without_tracing(done, flow, inflow)
     }
 
+    // A gram holds 144 J at 60 °C.
     invariant if inflow >= 144 * flow {
       arriving >= 144 * flow and tracing <= @cells[..i].count(heat => is_cold(heat))
     }

@@ -83,7 +83,7 @@ pub fn Plant.tick(edit self) {
 
   // **Flow.** The mirrors are aimed once, just as polls showed, and for the same flows that then
   // move the oil.
-  claim Field.collect.calls.size == 1
+  claim Field.collect.calls.size == 1 and Field.circulate.calls.size == 1
   claim before Field.collect(loops, given, is_windy, _) {
     loops == old @field and given == (old self).flows() and is_windy == old @wind.is_high
   }
@@ -114,6 +114,10 @@ pub fn Plant.tick(edit self) {
   claim before Field.circulate(loops, given, _, _) {
     last Stream.offer(leaving) returned _ and leaving == loops.outflow(given)
   }
+
+  // The steam that's decided on is the steam that's delivered.
+  claim last dispatch returned decided
+    and @last_second.delivered == 1_000 * (decided.oil_to_steam + decided.salt_to_steam)
 
   claim @last_second.heater == 0 or @tanks.hot_grams == 0
   claim @seconds == old @seconds + 1

@@ -42,9 +42,11 @@ pub fn divide(supply: Size, wants: [Flow], sunshine: [Size]) -> List<Flow> {
 
     invariant every later in place..queue.size { flows[queue[later]] == 0 }
     invariant left + 2_000 * flows.count(flow => flow >= 2_000) == supply
-    invariant every a in 0..place {
-      if flows[queue[a]] < 2_000 <= wants[queue[a]] {
-        left < 2_000 and every b in a..place { flows[queue[b]] == 0 }
+
+    // Once a loop has gone without, so do all those behind it.
+    invariant every dry in 0..place {
+      if flows[queue[dry]] < 2_000 <= wants[queue[dry]] {
+        left < 2_000 and every behind in dry..place { flows[queue[behind]] == 0 }
       }
     }
 
