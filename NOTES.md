@@ -11,10 +11,10 @@ SPEC.md is a short brief, so these are decided here, and the owner may want them
 
 ## Rules that must always hold
 1. A mirror never focuses on a loop without enough flow.
-2. High wind overrides every tracking order.
+2. High wind overrides every tracking order, and only a `WIND` of 10 m/s or less ends it.
 3. The oil never overheats, and never freezes.
 4. The hot and cold tanks always hold the same total mass of salt.
-5. Heat reserved to prevent freezing is never spent on steam.
+5. Heat reserved to prevent freezing is never spent on steam, whether directly or by way of the oil. It only makes up the tanks' leak and holds cold oil at 60 °C.
 6. The loops never get more than the pump gives or their valves pass, and none goes short of what it wants while the pump has flow to spare.
 7. The energy report adds up: every joule was delivered, spilled or lost, or is still in the plant.
 
