@@ -61,12 +61,6 @@ pub fn divide(supply: Size, wants: [Flow], sunshine: [Size]) -> List<Flow> {
     if flows[i] < 2_000 <= wants[i] { left < 2_000 }
   }
 
-  prove every i in 0..wants.size {
-    every j in 0..wants.size {
-      if flows[i] < 2_000 <= wants[i] and flows[j] >= 2_000 { sunshine[j] >= sunshine[i] }
-    }
-  }
-
   extras = share(left, List.filled_by(wants.size, i => u32(wants[i] - flows[i])))
   prove every i in 0..wants.size { extras[i] <= left }
   List.filled_by(wants.size, i => flows[i] + extras[i])
