@@ -24,8 +24,8 @@ def server(*options):
 
 
 class Client:
-    def __init__(self):
-        self.stream = socket.create_connection(("127.0.0.1", PORT), timeout=120).makefile("rw")
+    def __init__(self, patience=120):
+        self.stream = socket.create_connection(("127.0.0.1", PORT), patience).makefile("rw")
 
     def send(self, request):
         print(request, file=self.stream, flush=True)
@@ -77,6 +77,16 @@ def the_largest_field_runs_the_longest_step_and_still_takes_orders():
         )
 
 
+def a_new_client_is_not_kept_waiting_by_long_steps():
+    with server("--loops", "1000"):
+        crowd = []
+        for _ in range(200):
+            crowd.append(Client())
+            crowd[-1].send("STEP 86400")
+
+        Client(patience=10).ask("WIND 20")
+
+
 def a_shutdown_cuts_a_long_step_short():
     with server("--loops", "1000") as process:
         stepper, engineer = Client(), Client()
@@ -119,6 +129,7 @@ def a_port_that_is_taken_is_a_failure():
 
 many_clients_step_one_plant()
 the_largest_field_runs_the_longest_step_and_still_takes_orders()
+a_new_client_is_not_kept_waiting_by_long_steps()
 a_shutdown_cuts_a_long_step_short()
 a_plant_that_falls_behind_its_pace_does_not_catch_up()
 a_field_of_no_loops_or_too_many_is_refused()
