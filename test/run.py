@@ -77,14 +77,38 @@ def the_largest_field_runs_the_longest_step_and_still_takes_orders():
         )
 
 
-def a_new_client_is_not_kept_waiting_by_long_steps():
-    with server("--loops", "1000"):
-        crowd = []
-        for _ in range(200):
-            crowd.append(Client())
-            crowd[-1].send("STEP 86400")
+def no_load_keeps_an_engineer_waiting():
+    """However 200 other clients keep the server busy, an engineer is heard within seconds."""
+    loads = [
+        ["STEP 86400"],
+        ["STEP 1"] * 3000,
+        ["STATUS"] * 3000,
+        ["LOOPS"] * 100,
+        ["SUN all 900"] * 2000,
+        ["CLOUD 1 1000 3600", "PACE 3600", "STEP 86400"],
+    ]
+    held_up = []
+    for load in loads:
+        with server("--loops", "1000"):
+            connected = Client(patience=10)
+            connected.ask("STATUS")
+            crowd = []
+            for _ in range(200):
+                crowd.append(Client())
+                crowd[-1].send("\n".join(load))
 
-        Client(patience=10).ask("WIND 20")
+            for who, engineer in [("new", Client(patience=10)), ("connected", connected)]:
+                try:
+                    engineer.ask("WIND 20")
+                    engineer.ask("STEP 1")
+                    assert engineer.ask("STATUS")["high_wind"] == "yes"
+                except TimeoutError:
+                    held_up.append((who, load[0]))
+
+            for client in crowd:
+                client.stream.close()
+
+    assert not held_up, held_up
 
 
 def a_shutdown_cuts_a_long_step_short():
@@ -129,7 +153,7 @@ def a_port_that_is_taken_is_a_failure():
 
 many_clients_step_one_plant()
 the_largest_field_runs_the_longest_step_and_still_takes_orders()
-a_new_client_is_not_kept_waiting_by_long_steps()
+no_load_keeps_an_engineer_waiting()
 a_shutdown_cuts_a_long_step_short()
 a_plant_that_falls_behind_its_pace_does_not_catch_up()
 a_field_of_no_loops_or_too_many_is_refused()
