@@ -17,6 +17,9 @@ pub const options: listener.Options = listener.Options {
   shutdown_timeout: 4s,
   files_per_connection: 0,
   memory_per_connection: 512 << 10,  // A listing of the largest field is about 200 KB.
+
+  // A newcomer may bring an urgent order, which mustn't wait in line behind others' long steps.
+  queues_new_callers: false,
 }
 
 pub fn handle_connection(edit connection: listener.Connection) {
