@@ -267,6 +267,15 @@ test "a line that isn't a command closes the connection, and the lines after it 
   })
 }
 
+test "an argument that isn't UTF-8 is refused like any other, and the next order still runs" {
+  with_server(() => {
+    // This is a no-break space in Latin-1.
+    reply = write_bytes("a", concat(["SUN all 900", [0xa0], "\nWIND 20\n"]), 1s)
+    expect reply.bytes() == "ERR bad\nOK\n"
+    expect status("high_wind") == "yes"
+  })
+}
+
 test "a line may have 1,024 bytes, and no more" {
   with_server(() => {
     expect send("a", "WIND 7".pad_end(1_024)) == "OK"
