@@ -30,7 +30,7 @@ pub type Refusal =
   | bad      // An argument is malformed or out of range.
 
 pub fn parse(line: [u8]) -> Request {
-  text = (line.utf8() else fail Refusal.unknown).upper_ascii()
+  text = line.utf8_lossy().upper_ascii()
   match text.words().list()[..] {
     ["STATUS"] => :poll(:status)
     ["ENERGY"] => :poll(:energy)
