@@ -21,6 +21,14 @@ claim before Plant.set_wind(_, speed) inside talk.respond {
   last protocol.parse returned request and request == :order(:wind(speed))
 }
 
+// **Orders.** Only an order or time changes the plant. Time's changes claim to undo no order, so
+// they can't write back a stale copy over one that came meanwhile.
+claim never uses shared_state.change except [
+  talk.respond,
+  simulation.step,
+  simulation.run_one_real_second,
+]
+
 // Sunshine has no way into the oil that goes around the mirrors' rules.
 claim never uses Pipe.absorb except [Field.collect]
 

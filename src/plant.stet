@@ -53,6 +53,14 @@ pub fn Plant.new(loops: LoopCount) -> Plant {
   Plant { wind: Wind.calm(), sky: Sky.clear(), field, tanks, starting_heat }
 }
 
+// Whether the wind and the orders for sunshine, mirrors, valves, pump and steam match `other`'s.
+pub spec fn Plant.has_orders_of(self, other: Plant) -> Bool {
+  @wind == other.wind
+    and @demand == other.demand
+    and @field.pump == other.field.pump
+    and @field.has_settings_of(other.field)
+}
+
 pub fn Plant.adjust(edit self, selection: Selection, adjustment: Adjustment) {
   @field.adjust(selection, adjustment)
 }

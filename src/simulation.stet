@@ -17,8 +17,12 @@ pub data Stopping {}
 pub fn step(seconds: Seconds) -> Size {
   var left: Int = seconds
   loop {
-    (ran, now) =
-      shared_state.change(Shared, (plant, _) => (run_batch(edit plant, left), plant.seconds))
+    (ran, now) = shared_state.change(Shared, (plant, _) => {
+      claim plant.has_orders_of(old plant)
+
+      (run_batch(edit plant, left), plant.seconds)
+    })
+
     left -= ran
     if left == 0 { return now }
     if tasks.sleep(0s) is not :woke or listener.is_stopping() { fail Stopping {} }
@@ -40,6 +44,8 @@ fn run_one_real_second(pace: Pace) {
   while left > 0 {
     // Testing the pace in the same change means that nothing runs after a PACE 0 is answered.
     ran = shared_state.change(Shared, (plant, _) => {
+      claim plant.has_orders_of(old plant)
+
       if plant.pace == pace { run_batch(edit plant, left) } else { none }
     })
 
@@ -52,6 +58,7 @@ fn run_one_real_second(pace: Pace) {
 fn run_batch(edit plant: Plant, wanted: Size) -> Size {
   claim result <= wanted
   claim plant.seconds == old plant.seconds + result
+  claim plant.has_orders_of(old plant)
 
   seconds = min(wanted, loop_seconds_per_batch / plant.field.loops.size)
   for _ in 0..seconds { plant.tick() }

@@ -45,6 +45,15 @@ pub fn handle_connection(edit connection: listener.Connection) {
 }
 
 fn respond(edit connection: listener.Connection, line: [u8]) -> Text {
+  // **Orders.** An order is only answered OK once it has been obeyed, just as it was read.
+  claim if succeeds {
+    after protocol.parse(_) returned :order(_) { obey returned _ }
+  }
+
+  claim before obey(_, order) {
+    last protocol.parse returned request and request == :order(order)
+  }
+
   match protocol.parse(line) {
     :poll(poll) => shared_state.read(Shared, plant => answer(plant, poll))
     :order(order) => {
