@@ -53,10 +53,11 @@ pub fn Plant.new(loops: LoopCount) -> Plant {
   Plant { wind: Wind.calm(), sky: Sky.clear(), field, tanks, starting_heat }
 }
 
-// Whether the wind and the orders for sunshine, mirrors, valves, pump and steam match `other`'s.
+// Whether all that the engineers set is as it is in `other`, apart from the clouds, which drift.
 pub spec fn Plant.has_orders_of(self, other: Plant) -> Bool {
   @wind == other.wind
     and @demand == other.demand
+    and @pace == other.pace
     and @field.pump == other.field.pump
     and @field.has_settings_of(other.field)
 }

@@ -84,9 +84,11 @@ fn obey(edit plant: Plant, order: Order) {
     plant.wind == old plant.wind
   }
 
-  // The limits that the other rules speak of are the ones that were ordered, and only those.
+  // Each order sets what it names, and nothing that another order names.
   claim plant.field.pump == if order is :pump(available) { available } else { old plant.field.pump }
   claim plant.demand == if order is :demand(kw) { kw } else { old plant.demand }
+  claim plant.pace == if order is :pace(pace) { pace } else { old plant.pace }
+  claim order is :cloud(_) | :clear or plant.sky == old plant.sky
   claim if order is :adjust(selection, adjustment) and succeeds {
     plant.field.is_adjusted(old plant.field, selection, adjustment)
   } else {
