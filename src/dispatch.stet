@@ -45,6 +45,9 @@ pub fn dispatch(edit tanks: Tanks, offer: Offer, demand: Demand) -> Dispatch {
         or result.salt_to_steam == 1_500 * tanks.loops)
   }
 
+  // Stored heat is only spent once the oil has no more to give.
+  claim if result.salt_to_steam > 0 { result.oil_to_steam == offer.kj }
+
   // Hot oil only keeps its heat once the tanks are taking all that they can.
   claim if result.oil_to_salt < offer.chargeable_kj
       and result.oil_to_steam + result.oil_to_salt < offer.kj {
