@@ -295,6 +295,15 @@ test "a client may be silent for 30 minutes, and is then disconnected" {
   })
 }
 
+test "a line that's left unfinished for 30 seconds closes the connection, and isn't run" {
+  with_server(() => {
+    expect send("a", "WIND 20") == "OK"
+    expect not write_bytes("a", "WIND 1", 29s).is_closed()
+    expect write_bytes("a", "", 2s).is_closed()
+    expect status("wind_ms") == "20"
+  })
+}
+
 test "the field has 8 loops by default" {
   scenarios.run(main, settings: ["--listen", "127.0.0.1:8090"], () => {
     expect loops("valve").size == 8

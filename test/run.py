@@ -2,6 +2,7 @@
 """Checks the built server over real sockets. The test runner sets PROGRAM and PORT."""
 import contextlib
 import os
+import resource
 import signal
 import socket
 import subprocess
@@ -11,9 +12,9 @@ PORT = int(os.environ["PORT"])
 
 
 @contextlib.contextmanager
-def server(*options):
+def server(*options, before_start=None):
     command = [os.environ["PROGRAM"], "--listen", f"127.0.0.1:{PORT}", *options]
-    process = subprocess.Popen(command, stdout=subprocess.PIPE)
+    process = subprocess.Popen(command, stdout=subprocess.PIPE, preexec_fn=before_start)
     try:
         assert process.stdout.readline().startswith(b"listening on ")
         yield process
@@ -111,6 +112,42 @@ def no_load_keeps_an_engineer_waiting():
     assert not held_up, held_up
 
 
+def earlier_replies_do_not_wait_for_a_long_step():
+    with server("--loops", "1000"):
+        stepper = Client()
+        stepper.send("WIND 20\nSTEP 86400")
+        assert stepper.receive() == "OK"
+        assert int(Client().ask("STATUS")["time_s"]) < 86_400
+
+
+def a_step_finishes_after_its_client_has_left():
+    with server("--loops", "1000"):
+        stepper, engineer = Client(), Client()
+        stepper.send("CLEAR\nSTEP 3000")
+        while engineer.ask("STATUS")["time_s"] == "0":
+            time.sleep(0.01)
+
+        stepper.stream.close()  # With a reply unread, this resets the connection.
+        deadline = time.monotonic() + 60
+        while engineer.ask("STATUS")["time_s"] != "3000":
+            assert time.monotonic() < deadline
+            time.sleep(0.05)
+
+
+def a_full_server_turns_a_newcomer_away_and_keeps_its_clients():
+    with server(before_start=lambda: resource.setrlimit(resource.RLIMIT_NOFILE, (64, 64))):
+        clients = []
+        for _ in range(64):
+            newcomer = Client()
+            newcomer.send(f"WIND {len(clients)}")
+            if (reply := newcomer.receive()) != "OK":
+                break
+            clients.append(newcomer)
+
+        assert (reply, newcomer.receive()) == ("ERR full", "")
+        assert {client.ask("STATUS")["wind_ms"] for client in clients} == {str(len(clients) - 1)}
+
+
 def a_shutdown_cuts_a_long_step_short():
     with server("--loops", "1000") as process:
         stepper, engineer = Client(), Client()
@@ -154,6 +191,9 @@ def a_port_that_is_taken_is_a_failure():
 many_clients_step_one_plant()
 the_largest_field_runs_the_longest_step_and_still_takes_orders()
 no_load_keeps_an_engineer_waiting()
+earlier_replies_do_not_wait_for_a_long_step()
+a_step_finishes_after_its_client_has_left()
+a_full_server_turns_a_newcomer_away_and_keeps_its_clients()
 a_shutdown_cuts_a_long_step_short()
 a_plant_that_falls_behind_its_pace_does_not_catch_up()
 a_field_of_no_loops_or_too_many_is_refused()
