@@ -85,7 +85,7 @@ test "as the oil warms past 300 °C steam begins, and the tanks wait for 380 °C
   }
 }
 
-// In this sunshine the oil creeps past 300 °C at the safe flow, and can't refill the reserve.
+// In this sunshine, steam keeps the oil at the safe flow too cool to refill the reserve.
 test "while weak sun makes steam, the reserve pays for the tanks' leak and nothing else" {
   plant = plant_after(10 * hour, sunshine: 80, demand: 5_000)
   expect plant.total.delivered > 0
