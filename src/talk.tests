@@ -1,4 +1,5 @@
 // Sends generated commands, and checks the rules on nothing but what a client can read.
+import ./plant { Plant }
 
 table Which | spelled: Str | start: Int | end: Int {
   all       | "all"        | 0          | 3

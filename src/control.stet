@@ -1,0 +1,46 @@
+// Answers a poll or obeys an order, whoever it came from.
+import ./plant { Plant }
+import ./protocol { Order, Poll }
+import ./report
+
+pub fn answer(plant: Plant, poll: Poll) -> Text {
+  match poll {
+    :status => report.status(plant)
+    :energy => report.energy(plant)
+    :loops(selection) => report.loops(plant, selection)
+  }
+}
+
+pub fn obey(edit plant: Plant, order: Order) {
+  // **Wind.** Only a WIND order changes it, and only one of 10 m/s or less ends a high wind.
+  claim if order is :wind(speed) {
+    plant.wind.speed == speed
+      and plant.wind.is_high == (speed >= 14 or (old plant.wind.is_high and speed > 10))
+  } else {
+    plant.wind == old plant.wind
+  }
+
+  // Each order sets what it names, and nothing that another order names.
+  claim plant.field.pump == if order is :pump(available) { available } else { old plant.field.pump }
+  claim plant.demand == if order is :demand(kw) { kw } else { old plant.demand }
+  claim plant.pace == if order is :pace(pace) { pace } else { old plant.pace }
+  claim order is :cloud(_) | :clear or plant.sky == old plant.sky
+  claim if order is :adjust(selection, adjustment) and succeeds {
+    plant.field.is_adjusted(old plant.field, selection, adjustment)
+  } else {
+    plant.field.has_settings_of(old plant.field)
+  }
+
+  // **Salt** and **energy.** No order moves any salt, or touches a meter.
+  claim plant.tanks == old plant.tanks and plant.total == old plant.total
+
+  match order {
+    :wind(speed) => plant.set_wind(speed)
+    :cloud(cloud) => plant.add_cloud(cloud)
+    :clear => plant.clear_sky()
+    :demand(kw) => plant.demand = kw
+    :pump(available) => plant.limit_pump(available)
+    :pace(pace) => plant.pace = pace
+    :adjust(selection, adjustment) => plant.adjust(selection, adjustment)
+  }
+}
