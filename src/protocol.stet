@@ -12,6 +12,9 @@ import ./wind
 
 pub type Request = poll(Poll) | order(Order) | step(Seconds)
 
+// A request that can be booked for later.
+pub type Bookable = poll(Poll) | order(Order)
+
 pub type Poll = status | energy | loops(Selection)
 
 pub type Order =
