@@ -1,7 +1,32 @@
 // Answers a poll or obeys an order, whoever it came from.
+import ./field { NoSuchLoop }
 import ./plant { Plant }
-import ./protocol { Order, Poll }
+import ./protocol { Bookable, Order, Poll }
 import ./report
+import ./sky { TooManyClouds }
+
+// Returns the reply for the log, which for LOOPS leaves out the line with the count.
+pub fn perform(edit plant: Plant, request: Bookable) -> Text {
+  claim before obey(_, order) { request == :order(order) }
+  claim if request is :order(_) { obey.calls.size == 1 } else { identical(plant, old plant) }
+
+  match request {
+    :poll(poll) => {
+      reply = answer(plant, poll) catch NoSuchLoop(_) { panic("a booking's loops are there") }
+      reply.cut('\n').1 else reply
+    }
+    :order(order) => {
+      obey(edit plant, order) catch e {
+        match e {
+          TooManyClouds(_) => return "ERR overcast"
+          NoSuchLoop(_) => panic("a booking's loops are there")
+        }
+      }
+
+      "OK"
+    }
+  }
+}
 
 pub fn answer(plant: Plant, poll: Poll) -> Text {
   match poll {
@@ -33,6 +58,9 @@ pub fn obey(edit plant: Plant, order: Order) {
 
   // **Salt** and **energy.** No order moves any salt, or touches a meter.
   claim plant.tanks == old plant.tanks and plant.total == old plant.total
+
+  // A timed order that's refused is part of a larger change, which isn't dropped.
+  claim if fails { identical(plant, old plant) }
 
   match order {
     :wind(speed) => plant.set_wind(speed)

@@ -115,7 +115,7 @@ pub fn Plan.advance(edit self, id: Id) -> Bookable {
   var booking = @remove(id)
   request = booking.request
   if booking.interval is some(interval) {
-    booking.next_time = Size.of(booking.next_time + interval) else panic("no run is that long")
+    booking.next_time = later(booking.next_time, interval)
     @insert(id, booking)
   }
 
@@ -138,4 +138,8 @@ fn Plan.remove(edit self, id: Id) -> Booking {
   ids.swap_remove(id)
   if ids.is_empty() { @calendar.remove(booking.next_time) }
   booking
+}
+
+pub fn later(time: Size, seconds: Size) -> Size {
+  Size.of(time + seconds) else panic("no run is long enough to fill the clock")
 }

@@ -4,6 +4,7 @@ import ./field { Selection }
 import ./heat_loop { Adjustment }
 import ./mirror { Sunshine }
 import ./pipe { Position }
+import ./plan { Interval }
 import ./plant { Pace }
 import ./simulation { Seconds }
 import ./sky { Cloud, SecondsPerLoop }
@@ -14,6 +15,12 @@ pub type Request = poll(Poll) | order(Order) | step(Seconds)
 
 // A request that can be booked for later.
 pub type Bookable = poll(Poll) | order(Order)
+
+// What a client asks to have booked.
+pub data Timed { time: Time, interval: Interval?, request: Bookable, wording: Text }
+
+pub type Time = on_clock(TimeNumber) | from_now(TimeNumber)
+pub type TimeNumber = Int where 0 <= it <= 1_000_000_000
 
 pub type Poll = status | energy | loops(Selection)
 
