@@ -5,6 +5,29 @@ import ./protocol { Bookable, Order, Poll }
 import ./report
 import ./sky { TooManyClouds }
 
+// All that the engineers set, apart from the clouds, which drift.
+pub type Setting = wind | demand | pace | pump | loops
+
+pub spec fn agree_on(setting: Setting, a: Plant, b: Plant) -> Bool {
+  match setting {
+    :wind => a.wind == b.wind
+    :demand => a.demand == b.demand
+    :pace => a.pace == b.pace
+    :pump => a.field.pump == b.field.pump
+    :loops => a.field.has_settings_of(b.field)
+  }
+}
+
+pub spec fn sets(request: Bookable, setting: Setting) -> Bool {
+  match setting {
+    :wind => request is :order(:wind(_))
+    :demand => request is :order(:demand(_))
+    :pace => request is :order(:pace(_))
+    :pump => request is :order(:pump(_))
+    :loops => request is :order(:adjust(_, _))
+  }
+}
+
 // Returns the reply for the log, which for LOOPS leaves out the line with the count.
 pub fn perform(edit plant: Plant, request: Bookable) -> Text {
   claim before obey(_, order) { request == :order(order) }

@@ -8,17 +8,23 @@ import net
 import shared_state
 import tasks
 import server/listener
+import ./control
 import ./field { Field }
 import ./pipe { Pipe }
 import ./plant { Plant }
 import ./protocol
 import ./simulation { Shared }
+import ./site { Site }
 import ./talk
 import ./units { LoopCount }
 
-// **Wind.** Nothing in the server sets the wind, except to the speed in a request that it has read.
-claim before Plant.set_wind(_, speed) inside talk.respond {
-  last protocol.parse returned request and request == :order(:wind(speed))
+// **Wind.** Nothing in the server sets the wind but an order, and each order that's obeyed has just
+// been read, or else is a booking that has fallen due.
+claim never uses Plant.set_wind except [control.obey]
+claim never uses control.obey except [Site.obey, site.carry_out]
+
+claim before Site.obey(_, order) inside talk.respond {
+  last protocol.parse returned request and request == :order(order)
 }
 
 // **Orders.** Only an order or time changes the plant. Time's changes claim to undo no order, so
@@ -43,7 +49,7 @@ data Options is cli.Cli {
 // The exit code is 2 for a bad option, and 1 for any other failure.
 fn main() {
   Options { listen: address, loops } = cli.read<Options>("trough")
-  with Shared = shared_state.new(Plant.new(loops)) {
+  with Shared = shared_state.new(Site.new(loops), Site.visit_tables) {
     has_listened = listener.serve(
       address.host,
       address.port,

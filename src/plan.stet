@@ -55,6 +55,17 @@ pub spec fn Plan.differs_only_in(self, other: Plan, id: Id) -> Bool {
   every each: Id { each == id or @waiting.get(each) == other.waiting.get(each) }
 }
 
+// Whether each waiting booking was waiting in `before`, with the same request and no later a time.
+pub spec fn Plan.follows_from(self, before: Plan) -> Bool {
+  every id: Id {
+    if @waiting.get(id) is some(now) {
+      before.waiting.get(id) is some(was)
+        and was.request == now.request
+        and was.next_time <= now.next_time
+    }
+  }
+}
+
 // Whether a booking that was waiting in `before` has moved on to its next time, or had no other.
 pub spec fn Plan.has_advanced(self, before: Plan, id: Id) -> Bool {
   before.waiting.get(id) is some(was)

@@ -53,15 +53,6 @@ pub fn Plant.new(loops: LoopCount) -> Plant {
   Plant { wind: Wind.calm(), sky: Sky.clear(), field, tanks, starting_heat }
 }
 
-// Whether all that the engineers set is as it is in `other`, apart from the clouds, which drift.
-pub spec fn Plant.has_orders_of(self, other: Plant) -> Bool {
-  @wind == other.wind
-    and @demand == other.demand
-    and @pace == other.pace
-    and @field.pump == other.field.pump
-    and @field.has_settings_of(other.field)
-}
-
 pub fn Plant.adjust(edit self, selection: Selection, adjustment: Adjustment) {
   @field.adjust(selection, adjustment)
 }

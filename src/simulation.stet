@@ -1,15 +1,19 @@
-// Holds the plant that all connections share, and moves its time forward.
+// Holds the site that all connections share, and moves its time forward.
 import shared_state { SharedState }
 import tasks
 import server/listener
 import ./plant { Pace, Plant }
+import ./site { Site }
 
-pub shared port Shared = SharedState<Plant>
+pub shared port Shared = SharedState<Site>
 
 pub type Seconds = Int where 1 <= it <= 86_400
 
 // Long runs are cut into batches of about a millisecond, so that polls and orders get through.
 const loop_seconds_per_batch = 5_000
+
+// A booking costs at most as much as simulating a second, with this many more loops for its entry.
+const loop_seconds_per_entry = 10
 
 pub data Stopping {}
 
@@ -17,10 +21,10 @@ pub data Stopping {}
 pub fn step(seconds: Seconds) -> Size {
   var left: Int = seconds
   loop {
-    (ran, now) = shared_state.change(Shared, (plant, _) => {
-      claim plant.has_orders_of(old plant)
+    (ran, now) = shared_state.change(Shared, (site, _) => {
+      claim site.follows_from(old site)
 
-      (run_batch(edit plant, left), plant.seconds)
+      (run_batch(edit site, left, pace: none), site.plant.seconds)
     })
 
     left -= ran
@@ -34,7 +38,7 @@ pub fn step(seconds: Seconds) -> Size {
 pub fn keep_pace() {
   var due = Clock.monotonic() + 1s
   while tasks.sleep(max(due - Clock.monotonic(), 0s)) is :woke {
-    run_one_real_second(shared_state.read(Shared, plant => plant.pace))
+    run_one_real_second(shared_state.read(Shared, site => site.plant.pace))
     due = max(due + 1s, Clock.monotonic())
   }
 }
@@ -43,10 +47,10 @@ fn run_one_real_second(pace: Pace) {
   var left: Size = pace
   while left > 0 {
     // Testing the pace in the same change means that nothing runs after a PACE 0 is answered.
-    ran = shared_state.change(Shared, (plant, _) => {
-      claim plant.has_orders_of(old plant)
+    ran = shared_state.change(Shared, (site, _) => {
+      claim site.follows_from(old site)
 
-      if plant.pace == pace { run_batch(edit plant, left) } else { none }
+      if site.plant.pace == pace { run_batch(edit site, left, pace) } else { none }
     })
 
     left -= ran else return
@@ -54,13 +58,20 @@ fn run_one_real_second(pace: Pace) {
   }
 }
 
-// Simulates some of the seconds that are wanted, and returns how many.
-fn run_batch(edit plant: Plant, wanted: Size) -> Size {
+// Simulates some of the seconds that are wanted, and returns how many. Given a pace, it stops as
+// soon as a timed order has changed that.
+fn run_batch(edit site: Site, wanted: Size, pace: Pace?) -> Size {
   claim result <= wanted
-  claim plant.seconds == old plant.seconds + result
-  claim plant.has_orders_of(old plant)
+  claim site.plant.seconds == old site.plant.seconds + result
+  claim site.follows_from(old site)
 
-  seconds = min(wanted, loop_seconds_per_batch / plant.field.loops.size)
-  for _ in 0..seconds { plant.tick() }
+  loops = site.plant.field.loops.size
+  var seconds = 0, budget: i128 = loop_seconds_per_batch
+  while seconds < wanted and budget >= loops and (pace is none or pace == site.plant.pace) {
+    carried_out = site.tick()
+    seconds += 1
+    budget -= loops + i128(carried_out) * (loops + loop_seconds_per_entry)
+  }
+
   seconds
 }

@@ -2,7 +2,7 @@
 must only panic explicitly
 
 import shared_state { Visitor }
-import ./control
+import ./control { Setting, agree_on, sets }
 import ./event_log { Entry, EventLog }
 import ./plan { Booking, Id, Plan }
 import ./plant { Plant }
@@ -24,6 +24,18 @@ pub fn Site.new(loops: LoopCount) -> Site {
 pub fn Site.visit_tables(edit self, edit visitor: Visitor) {
   @plan.visit_tables(edit visitor)
   @log.visit_tables(edit visitor)
+}
+
+// Whether only time has passed since `before`. No booking has appeared, and each thing that the
+// engineers set is as it was, unless an order for that very thing has fallen due.
+pub spec fn Site.follows_from(self, before: Site) -> Bool {
+  @plan.follows_from(before.plan) and every setting: Setting {
+    agree_on(setting, @plant, before.plant) or any id: Id {
+      before.plan.waiting.get(id) is some(booking)
+        and booking.next_time <= @plant.seconds
+        and sets(booking.request, setting)
+    }
+  }
 }
 
 pub fn Site.obey(edit self, order: Order) { control.obey(edit @plant, order) }

@@ -2,10 +2,11 @@
 import net
 import shared_state
 import server/listener
-import ./control { answer, obey }
+import ./control { answer }
 import ./field { NoSuchLoop }
 import ./protocol { Refusal }
 import ./simulation { Shared, Stopping }
+import ./site { Site }
 import ./sky { TooManyClouds }
 
 const max_line_size = 1_024
@@ -46,17 +47,17 @@ pub fn handle_connection(edit connection: listener.Connection) {
 fn respond(edit connection: listener.Connection, line: [u8]) -> Text {
   // **Orders.** An order is only answered OK once it has been obeyed, just as it was read.
   claim if succeeds {
-    after protocol.parse(_) returned :order(_) { obey returned _ }
+    after protocol.parse(_) returned :order(_) { Site.obey returned _ }
   }
 
-  claim before obey(_, order) {
+  claim before Site.obey(_, order) {
     last protocol.parse returned request and request == :order(order)
   }
 
   match protocol.parse(line) {
-    :poll(poll) => shared_state.read(Shared, plant => answer(plant, poll))
+    :poll(poll) => shared_state.read(Shared, site => answer(site.plant, poll))
     :order(order) => {
-      shared_state.change(Shared, (plant, _) => obey(edit plant, order))
+      shared_state.change(Shared, (site, _) => site.obey(order))
       "OK"
     }
     :step(seconds) => {

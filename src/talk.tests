@@ -102,7 +102,7 @@ fn Logbook.usable_watts(self, index: Int) -> Int { watts(@sunshine(index), [@ord
 fn send(edit plant: Plant, request: Str) {
   match protocol.parse(request) {
     :poll(_) => panic("polls are read by `readings`")
-    :order(order) => obey(edit plant, order)
+    :order(order) => control.obey(edit plant, order)
     :step(seconds) => for _ in 0..seconds { plant.tick() }
   }
 }
