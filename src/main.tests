@@ -319,3 +319,78 @@ test "a shutdown doesn't wait for an idle client, or for the running plant" {
     expect checkpoint().at - since.at < 1_000
   })
 }
+
+fn with_two_loops(scenario: fn()) {
+  scenarios.run(main, settings: ["--listen", "127.0.0.1:8090", "--loops", "2"], scenario)
+}
+
+fn send_all(requests: [Str]) {
+  for request in requests { expect send("a", request).starts_with("OK") }
+}
+
+test "a high wind overrides timed tracking orders, until a timed wind of 10 m/s ends it" {
+  with_two_loops(() => {
+    send_all(["AT 10 WIND 20", "AT 20 TRACK all", "AT 30 WIND 12", "AT 40 WIND 10"])
+    send_all(["AT 0 EVERY 10 LOOPS 1", "STEP 40"])
+    log = send("a", "LOG").lines().map(line => copy line)
+    expect (log[0], log.size) == ("OK 9", 10)
+    for (entry, second) in [(3, 10), (5, 20), (7, 30)] {
+      expect log[entry].starts_with("entry={entry} at_s={second} id=5 loop=1 ")
+      expect log[entry].ends_with(" focus=0,0,0,0 why=wind,wind,wind,wind")
+    }
+
+    expect send("a", "LOG 8") == """
+      OK 2
+      entry=8 at_s=40 id=4 OK
+      entry=9 at_s=40 id=5 loop=1 valve=100 flow_kgs=2.000 oil_c=199.7,199.7,199.7,199.7 sun_wm2=0,0,0,0 order=100,100,100,100 focus=100,100,100,100 why=order,order,order,order
+      """
+  })
+}
+
+test "a refused booking is told why, uses no id, and leaves the connection open" {
+  with_two_loops(() => {
+    send_all(["STEP 100"])
+    for (request, refusal) in [
+      ("AT 200", "args"),
+      ("AT 200 EVERY 10", "args"),
+      ("AT 200 WIND", "args"),
+      ("AT 200 WIND 151", "bad"),
+      ("AT 200 EVERY 0 STATUS", "bad"),
+      ("AT 200 STEP 5", "bad"),
+      ("AT 200 CANCEL all", "bad"),
+      ("AT 200 FOO", "bad"),
+      ("AT 200 LOOPS", "bad"),
+      ("AT 200 LOOPS 1-2", "bad"),
+      ("AT 99 STOW 3", "missing"),
+      ("AT 200 LOOPS 3", "missing"),
+      ("AT 99 WIND 5", "past"),
+    ] {
+      expect send("a", request) == "ERR {refusal}"
+    }
+
+    expect send("a", "AT 200 WIND 5") == "OK id=1"
+  })
+}
+
+test "a booking outlives its connection, and a timed pace of 0 stops the pace but not a step" {
+  with_two_loops(() => {
+    expect send("leaver", "AT 1000 PACE 0\nPACE 600") == "OK id=1\nOK"
+    scenarios.close("leaver")
+    wait(5s)
+    expect send("a", "STATUS").starts_with("OK time_s=1000 pace=0 ")
+    expect send("a", "AT 1200 PACE 0") == "OK id=2"
+    expect send("a", "STEP 500") == "OK time_s=1500"
+  })
+}
+
+test "the log is read 500 entries at a time, from the oldest that's kept" {
+  with_two_loops(() => {
+    send_all(["AT 1 EVERY 1 CLEAR", "STEP 20600"])
+    page = List.filled_by(500, i => "entry={601 + i} at_s={601 + i} id=1 OK").join("\n")
+    for request in ["LOG", "LOG 600", "LOG 601"] { expect send("a", request) == "OK 500\n{page}" }
+    expect send("a", "LOG 20600") == "OK 1\nentry=20600 at_s=20600 id=1 OK"
+    expect send("a", "LOG 20601") == "OK 0"
+    expect send("a", "LOG 9223372036854775807") == "OK 0"
+    expect send("a", "LOG 0") == "ERR bad"
+  })
+}

@@ -1,5 +1,6 @@
 // Parses a line into a request. README.md lists the commands.
 import ./dispatch { Demand }
+import ./event_log { EntryNumber }
 import ./field { Selection }
 import ./heat_loop { Adjustment }
 import ./mirror { Sunshine }
@@ -11,7 +12,7 @@ import ./sky { Cloud, SecondsPerLoop }
 import ./units { LoopCount, Percent }
 import ./wind
 
-pub type Request = poll(Poll) | order(Order) | step(Seconds)
+pub type Request = poll(Poll) | order(Order) | step(Seconds) | book(Timed) | log(EntryNumber)
 
 // A request that can be booked for later.
 pub type Bookable = poll(Poll) | order(Order)
@@ -41,7 +42,12 @@ pub type Refusal =
 
 pub fn parse(line: [u8]) -> Request {
   text = line.utf8_lossy().upper_ascii()
-  match text.words().list()[..] {
+  words = text.words().list()
+  if words[..] is ["AT", ..] { :book(timed(words[1..])) } else { untimed(words) }
+}
+
+fn untimed(words: [Str]) -> Request {
+  match words {
     ["STATUS"] => :poll(:status)
     ["ENERGY"] => :poll(:energy)
     ["LOOPS"] => :poll(:loops(:all))
@@ -66,14 +72,50 @@ pub fn parse(line: [u8]) -> Request {
     ["PUMP", available] => :order(:pump(percent(available)))
     ["PACE", pace] => :order(:pace(Pace.of(number(pace)) else fail Refusal.bad))
     ["STEP", seconds] => :step(Seconds.of(number(seconds)) else fail Refusal.bad)
+    ["LOG"] => :log(1)
+    ["LOG", first] => :log(EntryNumber.of(number(first)) else fail Refusal.bad)
     [word, ..] if is_command(word) => fail Refusal.args
     else => fail Refusal.unknown
   }
 }
 
-fn is_command(word: Str) -> Bool {
-  word is "STATUS" | "ENERGY" | "LOOPS" | "SUN" | "WIND" | "DEMAND" | "TRACK" | "STOW" | "VALVE"
-    | "PUMP" | "CLOUD" | "CLEAR" | "PACE" | "STEP"
+fn is_command(word: Str) -> Bool { is_always_bookable(word) or word is "LOOPS" | "STEP" | "LOG" }
+
+fn is_always_bookable(word: Str) -> Bool {
+  word is "STATUS" | "ENERGY" | "SUN" | "WIND" | "DEMAND" | "TRACK" | "STOW" | "VALVE" | "PUMP"
+    | "CLOUD" | "CLEAR" | "PACE"
+}
+
+// Reads the words after AT.
+fn timed(words: [Str]) -> Timed {
+  repeats = words is [_, "EVERY", ..]
+  start = if repeats { 3 } else { 1 }
+  if words.size <= start { fail Refusal.args }
+  Timed {
+    time: time(words[0]),
+    interval: if repeats { Interval.of(number(words[2])) else fail Refusal.bad } else { none },
+    request: bookable(words[start..]),
+    wording: words[start..].join(" "),
+  }
+}
+
+// Reads "1800" or "+60".
+fn time(word: Str) -> Time {
+  seconds = TimeNumber.of(number(word.trim_prefix("+"))) else fail Refusal.bad
+  if word.starts_with("+") { :from_now(seconds) } else { :on_clock(seconds) }
+}
+
+// What can't be booked is refused for that, whatever else is wrong with it.
+fn bookable(words: [Str]) -> Bookable {
+  match words {
+    ["LOOPS", which] => :poll(:loops(:span(index(which), index(which))))
+    [word, ..] if is_always_bookable(word) => match untimed(words) {
+      :poll(poll) => :poll(poll)
+      :order(order) => :order(order)
+      else => panic("only polls and orders are bookable")
+    }
+    else => fail Refusal.bad
+  }
 }
 
 fn track(which: Str, focus: Percent) -> Request {

@@ -1,9 +1,12 @@
 // Words the answers to polls. Each reading is a name, which ends with its unit, and a value.
+import ./event_log { EntryNumber, EventLog }
 import ./field { Selection }
 import ./heat_loop { HeatLoop }
 import ./oil { Flow, Heat }
 import ./pipe { Position, mirror_count }
 import ./plant { Plant }
+
+const lines_per_page = 500
 
 // The powers are those of the last second, and the rest is as it stands now.
 pub fn status(plant: Plant) -> Text {
@@ -84,6 +87,18 @@ fn one_loop(shown: HeatLoop, flow: Flow, is_windy: Bool) -> Text {
     "focus={by_mirror(at => "{shown.aim(at, flow, is_windy).focus}")}",
     "why={by_mirror(at => "{shown.aim(at, flow, is_windy).reason.name}")}",
   ].join(" ")
+}
+
+pub fn log(events: EventLog, first: EntryNumber) -> Text {
+  start = max(first, events.first_number())
+  count = min(max(events.last_number - start + 1, 0), lines_per_page)
+  var reply = "OK {count}"
+  for i in 0..count {
+    entry = events.entries.at(start + i)
+    reply.add("\nentry={start + i} at_s={entry.time} id={entry.id} {entry.reply}")
+  }
+
+  reply
 }
 
 fn by_mirror(reading: fn(Position) -> Text) -> Text {

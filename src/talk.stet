@@ -4,9 +4,11 @@ import shared_state
 import server/listener
 import ./control { answer }
 import ./field { NoSuchLoop }
+import ./plan { Crowded }
 import ./protocol { Refusal }
+import ./report
 import ./simulation { Shared, Stopping }
-import ./site { Site }
+import ./site { Past, Site }
 import ./sky { TooManyClouds }
 
 const max_line_size = 1_024
@@ -35,6 +37,8 @@ pub fn handle_connection(edit connection: listener.Connection) {
         Refusal(refusal) => "ERR {refusal.name}"
         NoSuchLoop(_) => "ERR missing"
         TooManyClouds(_) => "ERR overcast"
+        Past(_) => "ERR past"
+        Crowded(_) => "ERR crowded"
         Stopping(_) => return connection.send("ERR stopping\n")
         listener.EndReason(reason) => fail reason
       }
@@ -64,6 +68,11 @@ fn respond(edit connection: listener.Connection, line: [u8]) -> Text {
       connection.flush()  // Earlier replies shouldn't wait for a long step.
       "OK time_s={simulation.step(seconds)}"
     }
+    :book(timed) => {
+      id = shared_state.change(Shared, (site, _) => site.book(timed))
+      "OK id={id}"
+    }
+    :log(first) => shared_state.read(Shared, site => report.log(site.log, first))
   }
 }
 

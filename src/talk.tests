@@ -101,9 +101,9 @@ fn Logbook.usable_watts(self, index: Int) -> Int { watts(@sunshine(index), [@ord
 
 fn send(edit plant: Plant, request: Str) {
   match protocol.parse(request) {
-    :poll(_) => panic("polls are read by `readings`")
     :order(order) => control.obey(edit plant, order)
     :step(seconds) => for _ in 0..seconds { plant.tick() }
+    else => panic("only orders and steps are generated")
   }
 }
 
