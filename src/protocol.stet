@@ -5,14 +5,22 @@ import ./field { Selection }
 import ./heat_loop { Adjustment }
 import ./mirror { Sunshine }
 import ./pipe { Position }
-import ./plan { Interval }
+import ./plan { Id, Interval }
 import ./plant { Pace }
 import ./simulation { Seconds }
 import ./sky { Cloud, SecondsPerLoop }
 import ./units { LoopCount, Percent }
 import ./wind
 
-pub type Request = poll(Poll) | order(Order) | step(Seconds) | book(Timed) | log(EntryNumber)
+pub type Request =
+  | poll(Poll)
+  | order(Order)
+  | step(Seconds)
+  | book(Timed)
+  | cancel(Id)
+  | cancel_all
+  | plan(Id)
+  | log(EntryNumber)
 
 // A request that can be booked for later.
 pub type Bookable = poll(Poll) | order(Order)
@@ -72,6 +80,10 @@ fn untimed(words: [Str]) -> Request {
     ["PUMP", available] => :order(:pump(percent(available)))
     ["PACE", pace] => :order(:pace(Pace.of(number(pace)) else fail Refusal.bad))
     ["STEP", seconds] => :step(Seconds.of(number(seconds)) else fail Refusal.bad)
+    ["CANCEL", "ALL"] => :cancel_all
+    ["CANCEL", which] => :cancel(id(which))
+    ["PLAN"] => :plan(1)
+    ["PLAN", first] => :plan(id(first))
     ["LOG"] => :log(1)
     ["LOG", first] => :log(EntryNumber.of(number(first)) else fail Refusal.bad)
     [word, ..] if is_command(word) => fail Refusal.args
@@ -79,7 +91,9 @@ fn untimed(words: [Str]) -> Request {
   }
 }
 
-fn is_command(word: Str) -> Bool { is_always_bookable(word) or word is "LOOPS" | "STEP" | "LOG" }
+fn is_command(word: Str) -> Bool {
+  is_always_bookable(word) or word is "LOOPS" | "STEP" | "CANCEL" | "PLAN" | "LOG"
+}
 
 fn is_always_bookable(word: Str) -> Bool {
   word is "STATUS" | "ENERGY" | "SUN" | "WIND" | "DEMAND" | "TRACK" | "STOW" | "VALVE" | "PUMP"
@@ -142,6 +156,8 @@ fn mirrors(word: Str) -> (Selection, Position?) {
 
 // Clients count loops and mirrors from 1.
 fn index(word: Str) -> Size { Size.of(number(word) - 1) else fail Refusal.bad }
+
+fn id(word: Str) -> Id { Id.of(number(word)) else fail Refusal.bad }
 
 fn percent(word: Str) -> Percent { Percent.of(number(word)) else fail Refusal.bad }
 

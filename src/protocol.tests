@@ -25,7 +25,8 @@ test "each number is accepted from its least to its most, and refused beyond the
 
 // An unknown command closes the connection, so a known one mustn't be taken for that.
 test "every command with too many words is refused for its arguments" {
-  commands = "SUN CLOUD CLEAR WIND DEMAND TRACK STOW VALVE PUMP STEP PACE STATUS LOOPS ENERGY LOG"
+  commands = "SUN CLOUD CLEAR WIND DEMAND TRACK STOW VALVE PUMP STEP PACE STATUS LOOPS ENERGY"
+    + " CANCEL PLAN LOG"
   for command in commands.words() { expect parse("{command} 1 1 1 1") fails Refusal.args }
 }
 

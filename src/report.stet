@@ -4,6 +4,7 @@ import ./field { Selection }
 import ./heat_loop { HeatLoop }
 import ./oil { Flow, Heat }
 import ./pipe { Position, mirror_count }
+import ./plan { Booking, Id, Plan }
 import ./plant { Plant }
 
 const lines_per_page = 500
@@ -87,6 +88,18 @@ fn one_loop(shown: HeatLoop, flow: Flow, is_windy: Bool) -> Text {
     "focus={by_mirror(at => "{shown.aim(at, flow, is_windy).focus}")}",
     "why={by_mirror(at => "{shown.aim(at, flow, is_windy).reason.name}")}",
   ].join(" ")
+}
+
+pub fn plan(bookings: Plan, first: Id) -> Text {
+  ids = bookings.waiting.keys_where((id, _) => id >= first).sorted()
+  page = ids.first_items(lines_per_page)
+  var reply = "OK {page.size}"
+  for id in page {
+    Booking { next_time, interval, wording, .. } = bookings.waiting.at(id)
+    reply.add("\nid={id} next_s={next_time} every_s={interval else 0} {wording}")
+  }
+
+  reply
 }
 
 pub fn log(events: EventLog, first: EntryNumber) -> Text {

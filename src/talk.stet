@@ -4,7 +4,7 @@ import shared_state
 import server/listener
 import ./control { answer }
 import ./field { NoSuchLoop }
-import ./plan { Crowded }
+import ./plan { Crowded, NoSuchBooking }
 import ./protocol { Refusal }
 import ./report
 import ./simulation { Shared, Stopping }
@@ -18,7 +18,7 @@ pub const options: listener.Options = listener.Options {
   request_read_timeout: 30s,
   shutdown_timeout: 4s,
   files_per_connection: 0,
-  memory_per_connection: 512 << 10,  // A listing of the largest field is about 200 KB.
+  memory_per_connection: 1_280 << 10,  // A page of the longest bookings is about 530 KB.
 
   // A newcomer may bring an urgent order, which mustn't wait in line behind others' long steps.
   queues_new_callers: false,
@@ -35,7 +35,7 @@ pub fn handle_connection(edit connection: listener.Connection) {
         // The client may be speaking another protocol, so its later lines mustn't run as commands.
         Refusal(:unknown) => return connection.send("ERR unknown\n")
         Refusal(refusal) => "ERR {refusal.name}"
-        NoSuchLoop(_) => "ERR missing"
+        NoSuchLoop(_) | NoSuchBooking(_) => "ERR missing"
         TooManyClouds(_) => "ERR overcast"
         Past(_) => "ERR past"
         Crowded(_) => "ERR crowded"
@@ -72,6 +72,15 @@ fn respond(edit connection: listener.Connection, line: [u8]) -> Text {
       id = shared_state.change(Shared, (site, _) => site.book(timed))
       "OK id={id}"
     }
+    :cancel(id) => {
+      shared_state.change(Shared, (site, _) => site.cancel(id))
+      "OK"
+    }
+    :cancel_all => {
+      shared_state.change(Shared, (site, _) => site.cancel_all())
+      "OK"
+    }
+    :plan(first) => shared_state.read(Shared, site => report.plan(site.plan, first))
     :log(first) => shared_state.read(Shared, site => report.log(site.log, first))
   }
 }
