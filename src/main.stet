@@ -5,6 +5,7 @@ must only panic explicitly
 
 import cli
 import net
+import semaphore { Semaphore }
 import shared_state
 import tasks
 import server/listener
@@ -13,7 +14,7 @@ import ./field { Field }
 import ./pipe { Pipe }
 import ./plant { Plant }
 import ./protocol
-import ./simulation { Shared }
+import ./simulation { Shared, Turn }
 import ./site { Site }
 import ./talk
 import ./units { LoopCount }
@@ -31,7 +32,7 @@ claim before Site.obey(_, order) inside talk.respond {
 // they can't write back a stale copy over one that came meanwhile.
 claim never uses shared_state.change except [
   talk.respond,
-  simulation.step,
+  simulation.step_batch,
   simulation.run_one_real_second,
 ]
 
@@ -49,7 +50,7 @@ data Options is cli.Cli {
 // The exit code is 2 for a bad option, and 1 for any other failure.
 fn main() {
   Options { listen: address, loops } = cli.read<Options>("trough")
-  with Shared = shared_state.new(Site.new(loops), Site.visit_tables) {
+  with Shared = shared_state.new(Site.new(loops), Site.visit_tables), Turn = Semaphore.new(1) {
     has_listened = listener.serve(
       address.host,
       address.port,

@@ -1,4 +1,5 @@
 // Holds the site that all connections share, and moves its time forward.
+import semaphore { Semaphore }
 import shared_state { SharedState }
 import tasks
 import server/listener
@@ -6,6 +7,10 @@ import ./plant { Pace, Plant }
 import ./site { Site }
 
 pub shared port Shared = SharedState<Site>
+
+// One second's bookings can't be split, so they can make a batch long. While any are waiting, steps
+// take turns with this one permit, or a poll or an order could wait for a batch from each of them.
+pub shared port Turn = Semaphore
 
 pub type Seconds = Int where 1 <= it <= 86_400
 
@@ -21,16 +26,34 @@ pub data Stopping {}
 pub fn step(seconds: Seconds) -> Size {
   var left: Int = seconds
   loop {
-    (ran, now) = shared_state.change(Shared, (site, _) => {
-      claim site.follows_from(old site)
-
-      (run_batch(edit site, left, pace: none), site.plant.seconds)
-    })
-
+    is_booked = shared_state.read(Shared, site => not site.plan.waiting.is_empty())
+    (ran, now) = if is_booked { step_batch_in_turn(left) } else { step_batch(left) }
     left -= ran
     if left == 0 { return now }
-    if tasks.sleep(0s) is not :woke or listener.is_stopping() { fail Stopping {} }
+    let_others_run()
   }
+}
+
+fn step_batch_in_turn(wanted: Size) -> (Size, Size) {
+  semaphore.with_permit(Turn, () => {
+    let_others_run()
+    step_batch(wanted)
+  }) catch tasks.CancelReason(_) {
+    fail Stopping {}
+  }
+}
+
+// Returns how many seconds were simulated, and the plant's time afterward.
+fn step_batch(wanted: Size) -> (Size, Size) {
+  shared_state.change(Shared, (site, _) => {
+    claim site.follows_from(old site)
+
+    (run_batch(edit site, wanted, pace: none), site.plant.seconds)
+  })
+}
+
+fn let_others_run() {
+  if tasks.sleep(0s) is not :woke or listener.is_stopping() { fail Stopping {} }
 }
 
 // Runs the plant at its pace until the server stops. If the machine can't keep up, the plant falls

@@ -1,5 +1,7 @@
 import ./protocol { Bookable, Timed }
 
+with Turn = Semaphore.new(1)
+
 // A field of this size runs in batches of five seconds, between which other tasks get a turn.
 fn large_site(pace: Pace) -> Site {
   var site = Site.new(1_000)
@@ -65,4 +67,29 @@ test "a batch ends with the second whose bookings use up its time, and not befor
   expect run_batch(edit site, 86_400, pace: none) == 3
   expect site.log.last_number == 1_000
   expect run_batch(edit site, 86_400, pace: none) == 5_000
+}
+
+test "racing steps, the pace and a cancel carry out a booking once a second until it's cancelled"
+    with Shared = shared_state.new(large_site(pace: 4)) {
+  every_second = Timed { ..at(1, :order(:clear)), interval: 1 }
+  id = shared_state.change(Shared, (site, _) => site.book(every_second))
+  (_, _, _, cancelled_at) = simulate(
+    only: [],
+    () => tasks.all(
+      () => run_one_real_second(4),
+      () => step(4),
+      () => step(1),
+      () => {
+        while seconds() == 0 { _ = tasks.sleep(0s) }
+        shared_state.change(Shared, (site, _) => {
+          site.cancel(id)
+          site.plant.seconds
+        })
+      },
+    ),
+  )
+
+  log = shared_state.read(Shared, site => copy site.log)
+  expect (seconds(), log.last_number) == (9, cancelled_at)
+  for number in 1..=cancelled_at { expect log.entries.at(number).time == number }
 }

@@ -1,45 +1,12 @@
 #!/usr/bin/env python3
-"""Checks the built server over real sockets. The test runner sets PROGRAM and PORT."""
-import contextlib
+"""Checks the built server over real sockets."""
 import os
 import resource
 import signal
-import socket
 import subprocess
 import time
 
-PORT = int(os.environ["PORT"])
-
-
-@contextlib.contextmanager
-def server(*options, before_start=None):
-    command = [os.environ["PROGRAM"], "--listen", f"127.0.0.1:{PORT}", *options]
-    process = subprocess.Popen(command, stdout=subprocess.PIPE, preexec_fn=before_start)
-    try:
-        assert process.stdout.readline().startswith(b"listening on ")
-        yield process
-        process.terminate()
-        assert process.wait(10) == 0
-    finally:
-        process.kill()
-
-
-class Client:
-    def __init__(self, patience=120):
-        self.stream = socket.create_connection(("127.0.0.1", PORT), patience).makefile("rw")
-
-    def send(self, request):
-        print(request, file=self.stream, flush=True)
-
-    def receive(self):
-        return self.stream.readline().rstrip("\n")
-
-    def ask(self, request):
-        """Returns the readings in the reply, which has to be OK."""
-        self.send(request)
-        word, *readings = self.receive().split()
-        assert word == "OK", (request, word, readings)
-        return dict(reading.split("=") for reading in readings)
+from harness import PORT, Client, server
 
 
 def joules(energy, *names):
