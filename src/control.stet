@@ -32,6 +32,9 @@ pub spec fn sets(request: Bookable, setting: Setting) -> Bool {
 pub fn perform(edit plant: Plant, request: Bookable) -> Text {
   claim before obey(_, order) { request == :order(order) }
   claim if request is :order(_) { obey.calls.size == 1 } else { identical(plant, old plant) }
+  claim every setting: Setting {
+    agree_on(setting, plant, old plant) or sets(request, setting)
+  }
 
   match request {
     :poll(poll) => {

@@ -12,6 +12,7 @@ import server/listener
 import ./control
 import ./field { Field }
 import ./pipe { Pipe }
+import ./plan { Plan }
 import ./plant { Plant }
 import ./protocol
 import ./simulation { Shared, Turn }
@@ -28,8 +29,21 @@ claim before Site.obey(_, order) inside talk.respond {
   last protocol.parse returned request and request == :order(order)
 }
 
-// **Orders.** Only an order or time changes the plant. Time's changes claim to undo no order, so
-// they can't write back a stale copy over one that came meanwhile.
+// **Bookings.** Nothing is booked or cancelled, except just as a request that was read asks.
+claim before Site.book(_, timed) inside talk.respond {
+  last protocol.parse returned request and request == :book(timed)
+}
+
+claim before Site.cancel(_, id) inside talk.respond {
+  last protocol.parse returned request and request == :cancel(id)
+}
+
+claim before Site.cancel_all(_) inside talk.respond { last protocol.parse returned :cancel_all }
+claim never uses Plan.book except [Site.book]
+claim never uses Plan.advance except [site.carry_out]
+
+// **Orders.** Only a request or time changes the site. Time's changes claim to undo no order and to
+// bring back no booking, so they can't write back a stale copy over one that came meanwhile.
 claim never uses shared_state.change except [
   talk.respond,
   simulation.step_batch,

@@ -24,7 +24,7 @@ pub data Stopping {}
 
 // Simulates this many seconds, and returns the plant's time afterward.
 pub fn step(seconds: Seconds) -> Size {
-  var left: Int = seconds
+  var left: Size = seconds
   loop {
     is_booked = shared_state.read(Shared, site => not site.plan.waiting.is_empty())
     (ran, now) = if is_booked { step_batch_in_turn(left) } else { step_batch(left) }
@@ -35,6 +35,8 @@ pub fn step(seconds: Seconds) -> Size {
 }
 
 fn step_batch_in_turn(wanted: Size) -> (Size, Size) {
+  claim if succeeds { result.0 <= wanted }
+
   semaphore.with_permit(Turn, () => {
     let_others_run()
     step_batch(wanted)
@@ -45,6 +47,8 @@ fn step_batch_in_turn(wanted: Size) -> (Size, Size) {
 
 // Returns how many seconds were simulated, and the plant's time afterward.
 fn step_batch(wanted: Size) -> (Size, Size) {
+  claim result.0 <= wanted
+
   shared_state.change(Shared, (site, _) => {
     claim site.follows_from(old site)
 
@@ -72,6 +76,7 @@ fn run_one_real_second(pace: Pace) {
     // Testing the pace in the same change means that nothing runs after a PACE 0 is answered.
     ran = shared_state.change(Shared, (site, _) => {
       claim site.follows_from(old site)
+      claim before Site.tick(ticking) { ticking.plant.pace == pace }
 
       if site.plant.pace == pace { run_batch(edit site, left, pace) } else { none }
     })
@@ -87,10 +92,14 @@ fn run_batch(edit site: Site, wanted: Size, pace: Pace?) -> Size {
   claim result <= wanted
   claim site.plant.seconds == old site.plant.seconds + result
   claim site.follows_from(old site)
+  claim before Site.tick(ticking) { pace is none or pace == ticking.plant.pace }
 
   loops = site.plant.field.loops.size
   var seconds = 0, budget: i128 = loop_seconds_per_batch
   while seconds < wanted and budget >= loops and (pace is none or pace == site.plant.pace) {
+    invariant site.plant.seconds == old site.plant.seconds + seconds
+    invariant site.follows_from(old site)
+
     carried_out = site.tick()
     seconds += 1
     budget -= loops + i128(carried_out) * (loops + loop_seconds_per_entry)

@@ -58,6 +58,19 @@ fn respond(edit connection: listener.Connection, line: [u8]) -> Text {
     last protocol.parse returned request and request == :order(order)
   }
 
+  // **Bookings.** The same goes for booking and cancelling.
+  claim if succeeds {
+    after protocol.parse(_) returned :book(_) { Site.book returned _ }
+  }
+
+  claim if succeeds {
+    after protocol.parse(_) returned :cancel(_) { Site.cancel returned _ }
+  }
+
+  claim if succeeds {
+    after protocol.parse(_) returned :cancel_all { Site.cancel_all returned _ }
+  }
+
   match protocol.parse(line) {
     :poll(poll) => shared_state.read(Shared, site => answer(site.plant, poll))
     :order(order) => {
