@@ -56,6 +56,7 @@ pub fn divide(supply: Size, wants: [Flow], sunshine: [Size]) -> List<Flow> {
     }
   }
 
+  // Every loop had its place in the queue, so one only went without if too little was left.
   prove every i in 0..wants.size { queue.has(i) }
   prove every i in 0..wants.size {
     if flows[i] < 2_000 <= wants[i] { left < 2_000 }

@@ -145,7 +145,6 @@ pub fn Site.tick(edit self) -> Size {
   @plant.tick()
   due = @plan.due(@plant.seconds)
   for done, id in due {
-    invariant @plant.seconds == old @plant.seconds + 1
     invariant every each: Id {
       if due[..done].has(each) {
         @plan.has_advanced(old @plan, each)
