@@ -41,6 +41,7 @@ The ticket for timed requests leaves these open, so they're decided here, and th
 - A short pump ranks the loops by the sunshine that their orders would let them collect, even in a high wind, and passes over a valve that can't pass 2 kg/s. In a tie, the loop that wants more flow comes first, and then the lower number.
 - Steps from several clients add up, along with the pace. Other clients' polls and orders take effect during a long step, even if they've only just connected. A step can't be called off. One that has begun finishes even if its client leaves, but the requests behind it may be dropped.
 - If the machine can't keep the pace, the plant falls behind and doesn't catch up.
+- The pace stops as soon as a shutdown begins.
 - A change of pace, timed or not, drops what's left of that real second's run, and the new pace begins with the next real second.
 - While any booking is waiting, steps from several clients take turns, so a short step may wait for a simulated second or more of each of the others.
 - A booking for now is refused like any other while 10,000 are waiting.

@@ -72,7 +72,9 @@ pub fn keep_pace() {
 
 fn run_one_real_second(pace: Pace) {
   var left: Size = pace
-  while left > 0 {
+
+  // Long batches would hold up each stage of a shutdown.
+  while left > 0 and not listener.is_stopping() {
     // Testing the pace in the same change means that nothing runs after a PACE 0 is answered.
     ran = shared_state.change(Shared, (site, _) => {
       claim site.follows_from(old site)

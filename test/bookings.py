@@ -25,6 +25,19 @@ def the_heaviest_plan_keeps_nobody_waiting_for_every_stepper():
                 client.stream.close()
 
 
+def the_heaviest_plan_at_full_pace_does_not_hold_up_a_shutdown():
+    with server("--loops", "1000") as process:
+        client = Client()
+        client.book([f"AT 0 SUN {i} {i * 7919 % 1400}" for i in range(1, 1001)])
+        client.book(["AT 0 PUMP 10"] + ["AT 1 EVERY 1 STATUS"] * 10_000)
+        client.ask("PACE 3600")
+        while client.ask("STATUS")["time_s"] == "0":
+            time.sleep(0.05)
+
+        process.terminate()
+        assert process.wait(4) == 0
+
+
 def bookings_that_are_not_due_do_not_slow_a_step():
     """Looking through them, or copying them, would take many times as long as the step itself."""
 
@@ -60,5 +73,6 @@ def the_longest_pages_are_sent_whole():
 
 
 the_heaviest_plan_keeps_nobody_waiting_for_every_stepper()
+the_heaviest_plan_at_full_pace_does_not_hold_up_a_shutdown()
 bookings_that_are_not_due_do_not_slow_a_step()
 the_longest_pages_are_sent_whole()
