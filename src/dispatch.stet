@@ -2,6 +2,7 @@
 must only panic explicitly
 
 import ./salt { Tanks }
+import ./units { Percent }
 
 // The steam that the engineers ask for, in kilowatts of heat.
 pub type Demand = Int where 0 <= it <= 10_000_000
@@ -16,9 +17,10 @@ pub data Offer {
 pub data Dispatch { oil_to_steam: u32, oil_to_salt: u32, salt_to_steam: u32 }
 
 // The oil refills the freeze reserve first, then makes steam, and then charges the tanks. The tanks
-// make up what steam still lacks.
-pub fn dispatch(edit tanks: Tanks, offer: Offer, demand: Demand) -> Dispatch {
+// make up what steam still lacks, down to the floor or the reserve, whichever is higher.
+pub fn dispatch(edit tanks: Tanks, offer: Offer, demand: Demand, floor: Percent) -> Dispatch {
   spec steam = result.oil_to_steam + result.salt_to_steam
+  spec floor_grams = 1_800_000 * floor * (old tanks).loops
 
   claim tanks.loops == old tanks.loops
   claim tanks.stored_kj() == old tanks.stored_kj() + result.oil_to_salt - result.salt_to_steam
@@ -27,8 +29,15 @@ pub fn dispatch(edit tanks: Tanks, offer: Offer, demand: Demand) -> Dispatch {
   claim result.oil_to_salt == 0 or result.salt_to_steam == 0
   claim result.oil_to_salt <= offer.chargeable_kj
 
-  // **Reserve.** Whatever the demand, steam neither dips into the reserve nor lowers a short one.
+  // **Reserve.** Whatever the demand and the floor, steam neither dips into the reserve nor lowers
+  // a short one.
   claim tanks.hot_grams >= min(old tanks.hot_grams, 18_000_000 * tanks.loops)
+
+  // **Floor.** Steam neither takes the hot tank below it, nor lowers one that's already below it.
+  claim tanks.hot_grams >= min(old tanks.hot_grams, floor_grams)
+
+  // However high it is, it never puts charging ahead of steam. Only the reserve does.
+  claim if steam < demand and result.oil_to_salt > 0 { tanks.hot_grams <= 18_000_000 * tanks.loops }
 
   // A short reserve is refilled before any steam is made, as far as the oil and the exchanger
   // allow.
@@ -41,7 +50,7 @@ pub fn dispatch(edit tanks: Tanks, offer: Offer, demand: Demand) -> Dispatch {
   // Steam only goes short once the oil is spent, and the tanks are giving all that they may.
   claim if steam < demand {
     result.oil_to_steam + result.oil_to_salt == offer.kj
-      and (tanks.hot_grams <= 18_000_000 * tanks.loops
+      and (tanks.hot_grams <= max(18_000_000 * tanks.loops, floor_grams)
         or result.salt_to_steam == 1_500 * tanks.loops)
   }
 
@@ -59,7 +68,8 @@ pub fn dispatch(edit tanks: Tanks, offer: Offer, demand: Demand) -> Dispatch {
   refill = min(offered, min(tanks.shortfall_kj(), max_charge))
   oil_to_steam = min(offered - refill, demand)
   oil_to_salt = min(offered - oil_to_steam, max_charge)
-  salt_to_steam = min(demand - oil_to_steam, min(tanks.spare_kj(), tanks.exchanger_kw()))
+  max_drain = min(tanks.above_kj(floor), min(tanks.spare_kj(), tanks.exchanger_kw()))
+  salt_to_steam = min(demand - oil_to_steam, max_drain)
 
   tanks.drain_for_steam(salt_to_steam)
   tanks.charge(oil_to_salt)

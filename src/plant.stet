@@ -17,6 +17,7 @@ pub type Pace = Int where 0 <= it <= 3_600
 pub type Plant {
   pub readonly wind: Wind,
   pub demand: Demand = 0,
+  pub floor: Percent = 10,  // The hot tank's level at which it stops making steam.
   pub pace: Pace = 0,
   pub readonly sky: Sky,
   pub readonly field: Field,
@@ -45,7 +46,7 @@ pub type Plant {
   claim every method except [set_wind] { @wind == old @wind }
 
 pub fn Plant.new(loops: LoopCount) -> Plant {
-  claim result.field.loops.size == loops
+  claim result.field.loops.size == loops and result.floor == 10
 
   field = Field.new(loops)
   tanks = Tanks.new(loops)
@@ -96,7 +97,13 @@ pub fn Plant.tick(edit self) {
     >= min(old @tanks.stored_kj(), @tanks.reserve_kj()) * 1_000
   claim @last_second.drained <= max(125 * (old @tanks.hot_grams - 18_000_000 * @tanks.loops), 0)
 
-  // Freeze protection is no way around that. It pays for the tanks' leak of 4 kW a loop, and for
+  // **Floor.** The same goes for the floor, of which each percent is 1,800 kg for each loop.
+  spec floor_grams = 1_800_000 * (old @floor) * (old @tanks).loops
+  claim 125 * @tanks.hot_grams + @last_second.protection
+    >= 125 * min(old @tanks.hot_grams, floor_grams)
+  claim @last_second.drained <= max(125 * (old @tanks.hot_grams - floor_grams), 0)
+
+  // Freeze protection is no way around either. It pays for the tanks' leak of 4 kW a loop, and for
   // at most 1 kJ to each cell of oil that's down to 60 °C. Nor is oil cooled below 300 °C for
   // steam, which tracing might then have to make up.
   claim @last_second.protection + @last_second.heater >= 4_000 * @tanks.loops
@@ -107,10 +114,10 @@ pub fn Plant.tick(edit self) {
   }
 
   claim @last_second.delivered + @last_second.unmet == 1_000 * @demand
-  claim before dispatch(_, _, asked) { asked == old @demand }
+  claim before dispatch(_, _, asked, floor) { asked == old @demand and floor == old @floor }
 
   // Steam and the salt are offered just what the oil has to give.
-  claim before dispatch(_, offer, _) { last Stream.offer returned offered and offer == offered }
+  claim before dispatch(_, offer, _, _) { last Stream.offer returned offered and offer == offered }
   claim before Field.circulate(loops, given, _, _) {
     last Stream.offer(leaving) returned _ and leaving == loops.outflow(given)
   }
@@ -127,14 +134,14 @@ pub fn Plant.tick(edit self) {
 
   // Time undoes no order.
   claim @field.has_settings_of(old @field)
-  claim @field.pump == old @field.pump and @demand == old @demand
+  claim @field.pump == old @field.pump and @demand == old @demand and @floor == old @floor
 
   flows = @flows()
   var second = Meters {}
   @field.collect(flows, @wind.is_high, edit second)
 
   stream = @field.outflow(flows)
-  used = dispatch(edit @tanks, stream.offer(), @demand)
+  used = dispatch(edit @tanks, stream.offer(), @demand, @floor)
   second.delivered = joules(Int(used.oil_to_steam) + used.salt_to_steam)
   second.unmet = joules(@demand) - second.delivered
   second.charged = joules(used.oil_to_salt)

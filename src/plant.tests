@@ -45,6 +45,22 @@ test "after sunset the tanks make steam, and stop at the reserve" {
   expect 0 < plant.tanks.shortfall_kj() < 2 * hour * plant.tanks.leak_kw()
 }
 
+test "after sunset the tanks stop at the floor, and only their leak takes them below it" {
+  var plant = plant_after(2 * hour, sunshine: 1_000, demand: 1_000)
+  plant.floor = 30
+  plant.shine(0)
+  plant.run(hour / 2)
+  expect plant.last_second.drained == 1_000_000
+
+  // The leak of 4 kW takes 32 grams a second.
+  while plant.last_second.drained == 1_000_000 { plant.tick() }
+  expect plant.tanks.hot_grams == 54_000_000 - 32
+
+  plant.run(hour)
+  expect (plant.last_second.delivered, plant.last_second.unmet) == (0, 1_000_000)
+  expect plant.tanks.hot_grams == 54_000_000 - 32 * (hour + 1)
+}
+
 test "the reserve protects a dark plant for two days, and then the backup heater does" {
   var plant = plant_after(48 * hour, sunshine: 0, demand: 5_000)
   expect plant.total.heater == 0

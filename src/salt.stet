@@ -3,7 +3,7 @@
 // Each tank stays at its own temperature, so heat is stored by moving salt from cold to hot.
 must only panic explicitly
 
-import ./units { LoopCount }
+import ./units { LoopCount, Percent }
 
 // Salt that's warmed from 295 °C to 378 °C takes 125 joules a gram.
 pub const grams_per_kj = 8
@@ -38,8 +38,13 @@ pub fn Tanks.stored_kj(self) -> Size { @hot_grams / grams_per_kj }
 pub fn Tanks.room_kj(self) -> Size { @cold_grams / grams_per_kj }
 pub fn Tanks.reserve_kj(self) -> Size { @loops * reserve_grams_per_loop / grams_per_kj }
 
-// What may be spent on steam.
+// The most that may ever be spent on steam.
 pub fn Tanks.spare_kj(self) -> Size { max(@stored_kj() - @reserve_kj(), 0) }
+
+// What the hot tank holds above a level, which is a part of all the salt.
+pub fn Tanks.above_kj(self, level: Percent) -> Size {
+  max(@stored_kj() - @loops * level * (grams_per_loop / 100 / grams_per_kj), 0)
+}
 
 // What's missing from the reserve.
 pub fn Tanks.shortfall_kj(self) -> Size { max(@reserve_kj() - @stored_kj(), 0) }
