@@ -6,12 +6,13 @@ import ./report
 import ./sky { TooManyClouds }
 
 // All that the engineers set, apart from the clouds, which drift.
-pub type Setting = wind | demand | pace | pump | loops
+pub type Setting = wind | demand | floor | pace | pump | loops
 
 pub spec fn agree_on(setting: Setting, a: Plant, b: Plant) -> Bool {
   match setting {
     :wind => a.wind == b.wind
     :demand => a.demand == b.demand
+    :floor => a.floor == b.floor
     :pace => a.pace == b.pace
     :pump => a.field.pump == b.field.pump
     :loops => a.field.has_settings_of(b.field)
@@ -22,6 +23,7 @@ pub spec fn sets(request: Bookable, setting: Setting) -> Bool {
   match setting {
     :wind => request is :order(:wind(_))
     :demand => request is :order(:demand(_))
+    :floor => request is :order(:floor(_))
     :pace => request is :order(:pace(_))
     :pump => request is :order(:pump(_))
     :loops => request is :order(:adjust(_, _))
@@ -74,6 +76,7 @@ pub fn obey(edit plant: Plant, order: Order) {
   // Each order sets what it names, and nothing that another order names.
   claim plant.field.pump == if order is :pump(available) { available } else { old plant.field.pump }
   claim plant.demand == if order is :demand(kw) { kw } else { old plant.demand }
+  claim plant.floor == if order is :floor(level) { level } else { old plant.floor }
   claim plant.pace == if order is :pace(pace) { pace } else { old plant.pace }
   claim order is :cloud(_) | :clear or plant.sky == old plant.sky
   claim if order is :adjust(selection, adjustment) and succeeds {
@@ -93,6 +96,7 @@ pub fn obey(edit plant: Plant, order: Order) {
     :cloud(cloud) => plant.add_cloud(cloud)
     :clear => plant.clear_sky()
     :demand(kw) => plant.demand = kw
+    :floor(level) => plant.floor = level
     :pump(available) => plant.limit_pump(available)
     :pace(pace) => plant.pace = pace
     :adjust(selection, adjustment) => plant.adjust(selection, adjustment)

@@ -195,6 +195,7 @@ test "no order but WIND ends a high wind, and neither does time" {
       "CLEAR",
       "SUN all 1000",
       "DEMAND 3000",
+      "FLOOR 50",
       "STOW all",
       "TRACK all",
       "VALVE all 100",
@@ -410,9 +411,9 @@ test "a booked hour is listed beforehand, and logged afterward" {
     expect send("a", "LOG") == """
       OK 4
       entry=1 at_s=0 id=2 OK
-      entry=2 at_s=1800 id=3 OK time_s=1800 pace=0 wind_ms=0 high_wind=no clouds=0 pump=100 flow_kgs=18.688 outlet_c=395.0 demand_kw=0 steam_kw=0 charge_kw=3000 drain_kw=0 spill_kw=1047 hot_salt_kg=67108.800 cold_salt_kg=292891.200
+      entry=2 at_s=1800 id=3 OK time_s=1800 pace=0 wind_ms=0 high_wind=no clouds=0 pump=100 flow_kgs=18.688 outlet_c=395.0 demand_kw=0 steam_kw=0 charge_kw=3000 drain_kw=0 spill_kw=1047 hot_salt_kg=67108.800 cold_salt_kg=292891.200 floor=10
       entry=3 at_s=3600 id=1 OK
-      entry=4 at_s=3600 id=3 OK time_s=3600 pace=0 wind_ms=0 high_wind=no clouds=0 pump=100 flow_kgs=18.688 outlet_c=395.0 demand_kw=2000 steam_kw=0 charge_kw=3000 drain_kw=0 spill_kw=1047 hot_salt_kg=110193.600 cold_salt_kg=249806.400
+      entry=4 at_s=3600 id=3 OK time_s=3600 pace=0 wind_ms=0 high_wind=no clouds=0 pump=100 flow_kgs=18.688 outlet_c=395.0 demand_kw=2000 steam_kw=0 charge_kw=3000 drain_kw=0 spill_kw=1047 hot_salt_kg=110193.600 cold_salt_kg=249806.400 floor=10
       """
   })
 }
@@ -485,5 +486,100 @@ test "an id of 0 is bad, one that isn't waiting is missing, and an empty plan ma
     ] {
       expect send("a", request) == reply
     }
+  })
+}
+
+test "the floor starts at 10, and a faulty one is refused" {
+  with_two_loops(() => {
+    expect send("a", "STATUS").ends_with(" cold_salt_kg=324000.000 floor=10")
+    expect send("a", "floor 40") == "OK"
+    for request in ["FLOOR", "FLOOR 40 50"] { expect send("a", request) == "ERR args" }
+    for level in ["101", "40.5", "-1"] { expect send("a", "FLOOR {level}") == "ERR bad" }
+    expect send("a", "STATUS")
+      == "OK time_s=0 pace=0 wind_ms=0 high_wind=no clouds=0 pump=100 flow_kgs=4.000 outlet_c=200.0 demand_kw=0 steam_kw=0 charge_kw=0 drain_kw=0 spill_kw=0 hot_salt_kg=36000.000 cold_salt_kg=324000.000 floor=40"
+  })
+}
+
+fn at_dusk(scenario: fn()) {
+  with_two_loops(() => {
+    send_all(["SUN all 900", "STEP 7200", "SUN all 0", "DEMAND 3000"])
+    expect status("hot_salt_kg") == "196363.200"
+    scenario()
+  })
+}
+
+fn steam_drain_and_level() -> List<Text> {
+  ["steam_kw", "drain_kw", "hot_salt_kg"].map(name => status(name))
+}
+
+test "the tanks make steam down to the floor, and carry on once it's lowered" {
+  at_dusk(() => {
+    send_all(["FLOOR 30", "STEP 3884"])
+    expect steam_drain_and_level() == ["3000", "3000", "108009.504"]
+
+    send_all(["STEP 1"])
+    expect steam_drain_and_level() == ["1188", "1188", "107999.936"]
+
+    send_all(["STEP 1000"])
+    expect steam_drain_and_level() == ["0", "0", "107935.936"]
+    expect send("a", "ENERGY").starts_with(
+      "OK delivered_mj=11653.188000 unmet_mj=3001.812000 stored_mj=13491.992000 reserve_mj=4500.000000 "
+    )
+
+    send_all(["FLOOR 20", "STEP 1"])
+    expect steam_drain_and_level() == ["3000", "3000", "107911.872"]
+  })
+}
+
+test "a floor above the level leaves charging and the oil's steam as they were" {
+  with_two_loops(() => {
+    send_all(["FLOOR 80", "SUN all 900", "DEMAND 3000", "STEP 3600"])
+    expect send("a", "STATUS")
+      .contains(" steam_kw=3000 charge_kw=1077 drain_kw=0 spill_kw=0 hot_salt_kg=62307.072 ")
+
+    send_all(["DEMAND 6000", "STEP 1"])
+    expect send("a", "STATUS")
+      .contains(" steam_kw=4077 charge_kw=0 drain_kw=0 spill_kw=0 hot_salt_kg=62307.008 ")
+  })
+}
+
+test "freeze protection spends the salt below the floor" {
+  with_two_loops(() => {
+    send_all(["FLOOR 100", "STEP 86400"])
+    expect ["stored", "protection", "heater"].map(name => energy_joules(name))
+      == [3_342_176_000, 1_157_824_000, 0]
+  })
+}
+
+test "a booked floor lets the salt go from the next second" {
+  at_dusk(() => {
+    order(["FLOOR 100"])
+    expect send("a", "AT 9000 floor 25\nAT 9000 EVERY 1 STATUS") == "OK id=1\nOK id=2"
+    expect send("a", "AT 9000 FLOOR 101\nAT 9000 FLOOR") == "ERR bad\nERR args"
+    expect send("a", "PLAN").starts_with("OK 2\nid=1 next_s=9000 every_s=0 FLOOR 25\n")
+
+    send_all(["STEP 1801"])
+    expect send("a", "LOG") == """
+      OK 3
+      entry=1 at_s=9000 id=1 OK
+      entry=2 at_s=9000 id=2 OK time_s=9000 pace=0 wind_ms=0 high_wind=no clouds=0 pump=100 flow_kgs=4.000 outlet_c=284.5 demand_kw=3000 steam_kw=0 charge_kw=0 drain_kw=0 spill_kw=0 hot_salt_kg=196248.000 cold_salt_kg=163752.000 floor=25
+      entry=3 at_s=9001 id=2 OK time_s=9001 pace=0 wind_ms=0 high_wind=no clouds=0 pump=100 flow_kgs=4.000 outlet_c=284.5 demand_kw=3000 steam_kw=3000 charge_kw=0 drain_kw=3000 spill_kw=0 hot_salt_kg=196223.936 cold_salt_kg=163776.064 floor=25
+      """
+  })
+}
+
+test "a floor under 10 is accepted and shown, but steam still stops at the reserve" {
+  at_dusk(() => {
+    level = each(0, 9)
+    send_all(["FLOOR {level}", "STEP 3884"])
+    expect (status("floor"), status("hot_salt_kg")) == ("{level}", "108009.504")
+
+    // That's 9,001,188 kJ above the reserve. Steam and the leak take 3,008 a second, which leaves
+    // 1,252 after 2,992 seconds.
+    send_all(["STEP 2993"])
+    expect steam_drain_and_level() == ["1252", "1252", "35999.936"]
+
+    send_all(["STEP 1000"])
+    expect steam_drain_and_level() == ["0", "0", "35935.936"]
   })
 }

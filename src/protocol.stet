@@ -38,6 +38,7 @@ pub type Order =
   | cloud(Cloud)
   | clear
   | demand(Demand)
+  | floor(Percent)
   | pump(Percent)
   | pace(Pace)
   | adjust(Selection, Adjustment)
@@ -73,6 +74,7 @@ fn untimed(words: [Str]) -> Request {
     }))
     ["CLEAR"] => :order(:clear)
     ["DEMAND", kw] => :order(:demand(Demand.of(number(kw)) else fail Refusal.bad))
+    ["FLOOR", level] => :order(:floor(percent(level)))
     ["TRACK", which] => track(which, 100)
     ["TRACK", which, focus] => track(which, percent(focus))
     ["STOW", which] => track(which, 0)
@@ -97,7 +99,7 @@ fn is_command(word: Str) -> Bool {
 
 fn is_always_bookable(word: Str) -> Bool {
   word is "STATUS" | "ENERGY" | "SUN" | "WIND" | "DEMAND" | "TRACK" | "STOW" | "VALVE" | "PUMP"
-    | "CLOUD" | "CLEAR" | "PACE"
+    | "CLOUD" | "CLEAR" | "PACE" | "FLOOR"
 }
 
 // Reads the words after AT.

@@ -7,6 +7,7 @@ test "each number is accepted from its least to its most, and refused beyond the
     ("CLOUD 0 1 #", 1, 3_600),
     ("WIND #", 0, 150),
     ("DEMAND #", 0, 10_000_000),
+    ("FLOOR #", 0, 100),
     ("TRACK all #", 0, 100),
     ("VALVE all #", 0, 100),
     ("PUMP #", 0, 100),
@@ -26,7 +27,7 @@ test "each number is accepted from its least to its most, and refused beyond the
 // An unknown command closes the connection, so a known one mustn't be taken for that.
 test "every command with too many words is refused for its arguments" {
   commands = "SUN CLOUD CLEAR WIND DEMAND TRACK STOW VALVE PUMP STEP PACE STATUS LOOPS ENERGY"
-    + " CANCEL PLAN LOG"
+    + " CANCEL PLAN LOG FLOOR"
   for command in commands.words() { expect parse("{command} 1 1 1 1") fails Refusal.args }
 }
 
@@ -36,7 +37,7 @@ test "a booking holds the request that its words make alone" {
   orders =
     "SUN 1-2.3 900,CLOUD 1 2 3,CLEAR,WIND 5,DEMAND 7,TRACK 1,STOW all,VALVE 2 9,PUMP 4,PACE 6"
   repeat = each("", "EVERY 2")
-  for line in "{orders},STATUS,ENERGY,LOOPS 2".split(',') {
+  for line in "{orders},FLOOR 8,STATUS,ENERGY,LOOPS 2".split(',') {
     :book(booked) = parse("AT 5 {repeat} {line}") else panic("a booking")
     expect booked.wording == line.upper_ascii()
     expect parse(line) == match booked.request {

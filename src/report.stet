@@ -30,6 +30,7 @@ pub fn status(plant: Plant) -> Text {
     "spill_kw={last.spills.total() / 1_000}",
     "hot_salt_kg={fixed(plant.tanks.hot_grams, 3)}",
     "cold_salt_kg={fixed(plant.tanks.cold_grams, 3)}",
+    "floor={plant.floor}",
   ].join(" ")
 }
 

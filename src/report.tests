@@ -28,7 +28,7 @@ fn number(report: Str, name: Str) -> Int {
 test "a fresh plant reports just its oil and its reserve" {
   plant = Plant.new(2)
   expect status(plant)
-    == "OK time_s=0 pace=0 wind_ms=0 high_wind=no clouds=0 pump=100 flow_kgs=4.000 outlet_c=200.0 demand_kw=0 steam_kw=0 charge_kw=0 drain_kw=0 spill_kw=0 hot_salt_kg=36000.000 cold_salt_kg=324000.000"
+    == "OK time_s=0 pace=0 wind_ms=0 high_wind=no clouds=0 pump=100 flow_kgs=4.000 outlet_c=200.0 demand_kw=0 steam_kw=0 charge_kw=0 drain_kw=0 spill_kw=0 hot_salt_kg=36000.000 cold_salt_kg=324000.000 floor=10"
   expect ["stored", "reserve", "oil", "start"].map(name => number(energy(plant), "{name}_mj"))
     == [4_500_000_000, 4_500_000_000, 2_304_000_000, 6_804_000_000]
 }
