@@ -583,3 +583,17 @@ test "a floor under 10 is accepted and shown, but steam still stops at the reser
     expect steam_drain_and_level() == ["0", "0", "35935.936"]
   })
 }
+
+test "a floor that's lowered among racing steps is kept, and each second drains fully or not at all" {
+  with_two_loops(() => {
+    send_all(["FLOOR 100", "SUN all 900", "STEP 700", "PUMP 0", "DEMAND 3000"])
+    requests = ["STEP 1", "FLOOR 10", "STEP 2"]
+    replies = simulate(only: [], () => tasks.map(requests, request => send(request, request)))
+    expect replies.all(reply => reply.starts_with("OK"))
+    expect (status("time_s"), status("floor")) == ("703", "10")
+    expect energy_joules("drained") is 0 | 3_000_000 | 6_000_000 | 9_000_000
+
+    send_all(["STEP 1"])
+    expect status("drain_kw") == "3000"
+  })
+}

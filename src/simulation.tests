@@ -106,6 +106,8 @@ const lines: List<Text> = [
   "WIND 12",
   "WIND 0",
   "DEMAND 900",
+  "FLOOR 0",
+  "FLOOR 60",
   "TRACK ALL 70",
   "STOW 1",
   "VALVE 2 17",
@@ -118,7 +120,7 @@ const lines: List<Text> = [
   "LOOPS 2",
 ]
 
-type Line = Int where 0 <= it < 18
+type Line = Int where 0 <= it < 20
 type Few = Int where 0 <= it <= 6
 
 type Action =

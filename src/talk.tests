@@ -10,11 +10,11 @@ table Which | spelled: Str | start: Int | end: Int {
 
 // Four amounts of each thing, with some on either side of a rule's limit.
 table Level | sun: Int | order: Int | valve: Int | pump: Int | demand: Int | wind: Int | shade: Int
-    | seconds: Int {
-  zero | 0     | 0   | 0   | 0   | 0          | 0   | 0   | 1
-  low  | 150   | 1   | 16  | 10  | 1          | 12  | 30  | 7
-  half | 700   | 50  | 17  | 50  | 3_000      | 14  | 80  | 100
-  full | 1_400 | 100 | 100 | 100 | 10_000_000 | 150 | 100 | 900
+    | seconds: Int | floor: Int {
+  zero | 0     | 0   | 0   | 0   | 0          | 0   | 0   | 1   | 0
+  low  | 150   | 1   | 16  | 10  | 1          | 12  | 30  | 7   | 10
+  half | 700   | 50  | 17  | 50  | 3_000      | 14  | 80  | 100 | 11
+  full | 1_400 | 100 | 100 | 100 | 10_000_000 | 150 | 100 | 900 | 100
 }
 
 type Action =
@@ -24,6 +24,7 @@ type Action =
   | valve(Which, Level)
   | pump(Level)
   | demand(Level)
+  | floor(Level)
   | wind(Level)
   | cloud(Level)
   | clear
@@ -37,6 +38,7 @@ fn request_for(action: Action) -> Text {
     :valve(which, level) => "VALVE {which.spelled} {level.valve}"
     :pump(level) => "PUMP {level.pump}"
     :demand(level) => "DEMAND {level.demand}"
+    :floor(level) => "FLOOR {level.floor}"
     :wind(level) => "WIND {level.wind}"
     :cloud(level) => "CLOUD {level.shade} 2 20"
     :clear => "CLEAR"
@@ -52,6 +54,7 @@ data Logbook {
   valves: [Int; 3] = [100; 3],
   pump: Int = 100,
   demand: Int = 0,
+  floor: Int = 10,
   winds: List<Int> = [0],
   clouds: List<LoggedCloud> = [],
   seconds: Int = 0,
@@ -67,6 +70,7 @@ fn Logbook.note(edit self, action: Action) {
     :valve(which, level) => for i in which.start..which.end { @valves[i] = level.valve }
     :pump(level) => @pump = level.pump
     :demand(level) => @demand = level.demand
+    :floor(level) => @floor = level.floor
     :wind(level) => @winds.push(level.wind)
     :cloud(level) => @clouds.push(LoggedCloud { shade: level.shade, sent_at: @seconds })
     :clear => @clouds.clear()
@@ -141,8 +145,8 @@ fn expect_safe_loops(plant: Plant) {
 
 fn expect_as_logged(plant: Plant, log: Logbook) {
   status = answer(plant, :status)
-  expect ["time_s", "wind_ms", "pump", "demand_kw"].map(name => readings(status, name)[0])
-    == [log.seconds, log.winds[log.winds.size - 1], log.pump, log.demand]
+  expect ["time_s", "wind_ms", "pump", "demand_kw", "floor"].map(name => readings(status, name)[0])
+    == [log.seconds, log.winds[log.winds.size - 1], log.pump, log.demand, log.floor]
   expect status.contains(" high_wind=yes ") == log.is_windy()
 
   for i, line in answer(plant, :loops(:all)).lines()[1..] {
@@ -199,6 +203,32 @@ fn expect_honest_energy(before: Str, after: Str) {
   expect joules(after, "stored") + protection >= min(joules(before, "stored"), 6_750_000_000)
 }
 
+// Each percent of three loops' salt stores 675 MJ.
+fn expect_floor_kept(before: Str, after: Str, log: Logbook) {
+  expect joules(after, "stored") + gain(before, after, "protection")
+    >= min(joules(before, "stored"), 675_000_000 * log.floor)
+}
+
+// In the next second, the tanks have to give all that they may, and all else has to go as it would
+// with the floor at 10.
+fn expect_only_draining_limited(plant: Plant, log: Logbook) {
+  var floored = copy plant, usual = copy plant
+  send(edit usual, "FLOOR 10")
+  floored.tick()
+  usual.tick()
+  (before, after) = (answer(plant, :energy), answer(floored, :energy))
+  usually = answer(usual, :energy)
+
+  from_oil = gain(before, usually, "delivered") - gain(before, usually, "drained")
+  above = max(joules(before, "stored") - 675_000_000 * max(log.floor, 10), 0)
+  drained = min(1_000 * log.demand - from_oil, min(above, 4_500_000))
+  expect gain(before, after, "drained") == drained
+  expect gain(before, after, "delivered") == from_oil + drained
+  for name in ["charged", "protection", "heater", "spilled", "oil", "reserve"] {
+    expect joules(after, name) == joules(usually, name)
+  }
+}
+
 // A plant that has just begun to store heat, so that every rule is close at hand.
 const warm_plant = warmed_up()
 
@@ -226,5 +256,7 @@ test "whatever the engineers do, the reports keep the rules" (
     expect_sunniest_served(plant, log)
     expect_aimed_as_shown(plant, log)
     expect_honest_energy(before, answer(plant, :energy))
+    expect_floor_kept(before, answer(plant, :energy), log)
+    expect_only_draining_limited(plant, log)
   }
 }
