@@ -597,3 +597,44 @@ test "a floor that's lowered among racing steps is kept, and each second drains 
     expect status("drain_kw") == "3000"
   })
 }
+
+fn with_loops(count: Int, scenario: fn()) {
+  scenarios.run(main, settings: ["--listen", "127.0.0.1:8090", "--loops", "{count}"], scenario)
+}
+
+fn statuses(names: [Str]) -> List<Text> { names.map(name => status(name)) }
+
+fn step_a_week() {
+  for _ in 0..7 { send_all(["STEP 86400"]) }
+}
+
+// The numbers of the loops that have at least 2 kg/s.
+fn served_loops() -> List<Int> {
+  flows = loops("flow_kgs").map(flow => flow.to_float() else panic("a number"))
+  List.filled_by(flows.size, i => i + 1).filter(number => flows[number - 1] >= 2.0)
+}
+
+test "in even sun, a short pump stays with the first loops, which keep the reserve full" {
+  with_loops(8, () => {
+    send_all(["SUN all 300", "DEMAND 2400", "STEP 3600", "PUMP 5", "STEP 3600"])
+    expect served_loops() == [1, 2]
+    for _ in 0..60 {
+      send_all(["STEP 1"])
+      expect served_loops() == [1, 2]
+    }
+
+    step_a_week()
+    expect statuses(["outlet_c", "steam_kw", "charge_kw", "hot_salt_kg"])
+      == ["370.4", "712", "32", "143999.744"]
+    expect energy_joules("heater") == 0
+  })
+}
+
+test "in even sun, a short pump gets full heat from the first loops of a large field" {
+  with_loops(100, () => {
+    send_all(["SUN all 350", "DEMAND 30000", "STEP 3600", "PUMP 2", "STEP 14400"])
+    expect loops("flow_kgs") == List<Text>.filled(11, "2.000") + List<Text>.filled(89, "0.000")
+    expect statuses(["outlet_c", "steam_kw", "charge_kw", "hot_salt_kg"])
+      == ["395.0", "4615", "400", "1799996.800"]
+  })
+}
