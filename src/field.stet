@@ -119,12 +119,15 @@ pub fn Field.flows(self, is_windy: Bool) -> List<Flow> {
     == min(110 * @pump * @loops.size, @loops.map(each => each.wanted_flow(is_windy)).sum())
 
   // A loop whose valve passes 2 kg/s only goes without it if the pump can't serve one more loop,
-  // and all those that it serves are at least as sunny.
+  // and all those that it serves are sunnier, or as sunny with a lower number.
   claim every i, dry in @loops {
     if result[i] < 2_000 <= 120 * dry.valve {
       110 * @pump * @loops.size < 2_000 * (result.count(flow => flow >= 2_000) + 1)
         and every j, served in @loops {
-          if result[j] >= 2_000 { served.usable_sunshine() >= dry.usable_sunshine() }
+          if result[j] >= 2_000 {
+            served.usable_sunshine() > dry.usable_sunshine()
+              or (served.usable_sunshine() == dry.usable_sunshine() and j < i)
+          }
         }
     }
   }
@@ -132,6 +135,25 @@ pub fn Field.flows(self, is_windy: Bool) -> List<Flow> {
   supply = pump_flow_per_loop / 100 * @pump * @loops.size
   wants = @loops.map(each => each.wanted_flow(is_windy))
   pump.divide(supply, wants, sunshine: @loops.map(each => each.usable_sunshine()))
+}
+
+// **Flow.** While the sunshine, orders, valves and pump stay the same, so do the working loops that
+// have 2 kg/s, whatever the oil and the wind do.
+pub proof fn served_loops_stay(now: Field, later: Field, flows: [Flow], later_flows: [Flow]) {
+  require flows == now.flows(false) or flows == now.flows(true)
+  require later_flows == later.flows(false) or later_flows == later.flows(true)
+  require later.pump == now.pump and later.loops.size == now.loops.size
+  require every i, each in now.loops {
+    later.loops[i].valve == each.valve
+      and later.loops[i].usable_sunshine() == each.usable_sunshine()
+  }
+
+  claim every i, each in now.loops {
+    if each.is_working() { (flows[i] >= 2_000) == (later_flows[i] >= 2_000) }
+  }
+
+  pump.serving_more_takes_more(flows, later_flows)
+  pump.serving_more_takes_more(later_flows, flows)
 }
 
 // The temperature of the loops' oil once it has mixed, or none if it's all standing still.

@@ -90,6 +90,50 @@ test "a short pump counts only the sunshine that the clouds and the orders let t
   expect stowed.served(1) == [false, true]
 }
 
+// There are few settings to draw, so that loops often tie.
+table Sun | sunshine: Int {
+  dark    | 0
+  weak    | 400
+  strong  | 1_000
+}
+
+table Valve   | opening: Int {
+  too_narrow  | 16
+  just_enough | 17
+  open        | 100
+}
+
+data DrawnLoop { sun: Sun, valve: Valve, is_stowed: Bool, pipe: pipe.Pipe }
+
+fn field_of(drawn: [DrawnLoop; 5], available: Percent) -> Field {
+  loops = drawn.map(each => HeatLoop {
+    settings: [Setting {
+      sunshine: each.sun.sunshine,
+      order: if each.is_stowed { 0 } else { 100 },
+    }; 4],
+    valve: each.valve.opening,
+    pipe: each.pipe,
+  })
+
+  Field { loops, pump: available }
+}
+
+fn DrawnLoop.is_working(self) -> Bool {
+  @valve is not :too_narrow and @sun is not :dark and not @is_stowed
+}
+
+test "whatever the oil and the wind, the sunniest working loops are served, lowest number first" (
+  drawn: [DrawnLoop; 5],
+  is_windy: Bool,
+) {
+  queue =
+    [0, 1, 2, 3, 4].filter(i => drawn[i].is_working()).sorted_by(i => (-drawn[i].sun.sunshine, i))
+  for available in 0..=100 {
+    flows = field_of(drawn, available).flows(is_windy)
+    expect queue.filter(i => flows[i] >= 2_000) == queue.first_items(550 * available / 2_000)
+  }
+}
+
 fn field_with(outlets: [Heat]) -> Field {
   var field = Field.new(outlets.size)
   for i, outlet in outlets {

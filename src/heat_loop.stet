@@ -78,6 +78,9 @@ pub fn HeatLoop.usable_sunshine(self) -> Size {
   all_positions.sum(at => @ordered_power(at))
 }
 
+// Whether flow would let it collect anything, once the wind allows. The other loops are idle.
+pub spec fn HeatLoop.is_working(self) -> Bool { 120 * @valve >= 2_000 and @usable_sunshine() > 0 }
+
 // The flow that would bring the oil to its target in this sunshine, as far as the valve allows.
 // Even a dark loop wants the safe flow, so that its mirrors are ready when the sun comes out.
 pub fn HeatLoop.wanted_flow(self, is_windy: Bool) -> Flow {

@@ -66,3 +66,20 @@ pub fn divide(supply: Size, wants: [Flow], sunshine: [Size]) -> List<Flow> {
   prove every i in 0..wants.size { extras[i] <= left }
   List.filled_by(wants.size, i => flows[i] + extras[i])
 }
+
+// It takes 2 kg/s for each loop that `fewer` serves, and for one more, to serve them all and
+// another.
+pub proof fn serving_more_takes_more(fewer: [Flow], more: [Flow]) {
+  require fewer.size == more.size
+  claim if every i in 0..fewer.size { fewer[i] < 2_000 or more[i] >= 2_000 } {
+    more.sum() >= 2_000 * fewer.count(flow => flow >= 2_000) and every i in 0..fewer.size {
+      if fewer[i] < 2_000 <= more[i] {
+        more.sum() >= 2_000 * (fewer.count(flow => flow >= 2_000) + 1)
+      }
+    }
+  }
+
+  if fewer.size > 0 {
+    serving_more_takes_more(fewer[..fewer.size - 1], more[..more.size - 1])
+  }
+}

@@ -174,7 +174,7 @@ fn expect_sunniest_served(plant: Plant, log: Logbook) {
   served = open.filter(i => flows[i] >= 2_000)
   expect served.size == min(open.size, 330 * log.pump / 2_000)
   for dry in open.filter(i => not served.has(i)) {
-    expect served.all(i => log.usable_watts(i) >= log.usable_watts(dry))
+    expect served.all(i => (-log.usable_watts(i), i) < (-log.usable_watts(dry), dry))
   }
 }
 
