@@ -74,8 +74,8 @@ test "a loop that loses its flow turns its mirrors away at once" {
     expect loops("focus") == ["0,0,0,0", "100,100,100,100", "100,100,100,100"]
 
     order(["PUMP 7"])
-    expect loops("focus") == ["0,0,0,0", "0,0,0,0", "100,100,100,100"]
-    expect loops("why")[1] == "flow,flow,flow,flow"
+    expect loops("focus") == ["0,0,0,0", "100,100,100,100", "0,0,0,0"]
+    expect loops("why")[2] == "flow,flow,flow,flow"
   })
 }
 

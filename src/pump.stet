@@ -18,10 +18,12 @@ pub fn divide(supply: Size, wants: [Flow], sunshine: [Size]) -> List<Flow> {
   // No flow is made up, and none is held back while a loop wants it.
   claim result.sum() == min(supply, wants.sum())
 
-  // No loop has a safe flow while a sunnier one that could use it goes without.
+  // No loop has a safe flow while one that comes before it, and could use it, goes without.
   claim every i in 0..wants.size {
     every j in 0..wants.size {
-      if result[i] < 2_000 <= wants[i] and result[j] >= 2_000 { sunshine[j] >= sunshine[i] }
+      if result[i] < 2_000 <= wants[i] and result[j] >= 2_000 {
+        sunshine[j] > sunshine[i] or (sunshine[j] == sunshine[i] and j < i)
+      }
     }
   }
 
@@ -33,7 +35,9 @@ pub fn divide(supply: Size, wants: [Flow], sunshine: [Size]) -> List<Flow> {
   if wants.sum(want => i128(want)) <= supply { return copy wants }
 
   var flows = List<Flow>.filled(wants.size, 0), left = supply
-  queue = List.filled_by(wants.size, i => i).sorted_by(i => (-sunshine[i], -wants[i]))
+
+  // Wants mustn't break a tie. Flow changes what a loop wants, so the loops would keep swapping.
+  queue = List.filled_by(wants.size, i => i).sorted_by(i => (-sunshine[i], i))
   for place, i in queue {
     invariant flows.size == wants.size and left + flows.sum() == supply
     invariant every j in 0..wants.size {

@@ -15,9 +15,9 @@ test "if not every loop can be safe, the sunniest come first, whatever they want
   expect divide(4_000, [9_000, 2_000, 9_000, 3_000], sunshine: [1, 4, 2, 3]) == [0, 2_000, 0, 2_000]
 }
 
-test "in a tie, those that want the most come first, and then the lowest numbers" {
+test "in a tie, the lowest numbers come first, whatever they want" {
   expect divide_in_even_sun(4_000, [3_000, 9_000, 3_000, 3_000]) == [2_000, 2_000, 0, 0]
-  expect divide_in_even_sun(2_000, [3_000, 9_000, 3_000, 3_000]) == [0, 2_000, 0, 0]
+  expect divide_in_even_sun(2_000, [3_000, 9_000, 3_000, 3_000]) == [2_000, 0, 0, 0]
 }
 
 test "a loop whose valve is nearly shut doesn't take another's safe flow" {
