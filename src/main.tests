@@ -638,3 +638,23 @@ test "in even sun, a short pump gets full heat from the first loops of a large f
       == ["395.0", "4615", "400", "1799996.800"]
   })
 }
+
+test "stowed loops only get what the sunny ones leave of a short pump" {
+  with_loops(8, () => {
+    send_all(["SUN all 900", "DEMAND 9000", "PUMP 20", "STOW 3-8"])
+    expect loops("flow_kgs").join(" ") == "4.653 4.653 2.000 2.000 2.000 2.000 0.147 0.147"
+
+    send_all(["STEP 14400"])
+    expect loops("flow_kgs").join(" ") == "8.800 8.800 0.000 0.000 0.000 0.000 0.000 0.000"
+    expect statuses(["outlet_c", "steam_kw"]) == ["394.6", "3980"]
+  })
+}
+
+test "a little more pump goes to the sunny loops and not a dark one, and so gives more steam" {
+  (pump, sunny, steam) = each((9, "2.640 2.640 2.640", "1773"), (10, "2.933 2.933 2.934", "1974"))
+  with_loops(8, () => {
+    send_all(["SUN 1-3 900", "DEMAND 9000", "PUMP {pump}", "STEP 14400"])
+    expect status("steam_kw") == steam
+    expect loops("flow_kgs").join(" ") == "{sunny} 0.000 0.000 0.000 0.000 0.000"
+  })
+}
