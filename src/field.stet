@@ -118,6 +118,13 @@ pub fn Field.flows(self, is_windy: Bool) -> List<Flow> {
   claim result.sum()
     == min(110 * @pump * @loops.size, @loops.map(each => each.wanted_flow(is_windy)).sum())
 
+  // No idle loop gets flow while a working one has less than it wants.
+  claim every i, short in @loops {
+    if short.is_working() and result[i] < short.wanted_flow(is_windy) {
+      every j, other in @loops { other.is_working() or result[j] == 0 }
+    }
+  }
+
   // A loop whose valve passes 2 kg/s only goes without it if the pump can't serve one more loop,
   // and all those that it serves are sunnier, or as sunny with a lower number.
   claim every i, dry in @loops {

@@ -134,6 +134,24 @@ test "whatever the oil and the wind, the sunniest working loops are served, lowe
   }
 }
 
+test "working loops get just what they would if the idle ones were shut" (
+  drawn: [DrawnLoop; 5],
+  is_windy: Bool,
+) {
+  for available in 0..=100 {
+    field = field_of(drawn, available)
+    var alone = copy field
+    for i, each in drawn {
+      if not each.is_working() { alone.loops[i].valve = 0 }
+    }
+
+    (flows, flows_alone) = (field.flows(is_windy), alone.flows(is_windy))
+    for i, each in drawn {
+      if each.is_working() { expect flows[i] == flows_alone[i] }
+    }
+  }
+}
+
 fn field_with(outlets: [Heat]) -> Field {
   var field = Field.new(outlets.size)
   for i, outlet in outlets {
