@@ -18,6 +18,7 @@
 12. Steam never takes the hot tank below the floor, nor lowers one that's already below it. The floor limits nothing else: not steam from the oil, charging or freeze protection.
 13. Until a `FLOOR` is sent, the floor is 10, which holds back just the reserve.
 14. While the sunshine, orders, valves and pump stay the same, the same working loops have at least 2 kg/s.
+15. No idle loop gets flow while a working one has less than it wants.
 
 ## Other rules
 - Each start is a fresh plant, with no bookings and an empty log.
@@ -37,7 +38,7 @@
 - `sun_wm2` is what gets through the clouds. Overlapping clouds dim it in turn, each rounding down to a whole percent.
 - `oil_c` is the oil at the end of each mirror's stretch. `outlet_c` is the loops' oil once it has mixed, or `none` if nothing flows.
 - A spill is put down to the mirror's order for what that alone would spill, and the rest to wind, flow or heat, in that order.
-- A short pump ranks the loops by the sunshine that their orders would let them collect, even in a high wind, and passes over a valve that can't pass 2 kg/s.
+- A short pump ranks the loops by the sunshine that their orders would let them collect, after the clouds and even in a high wind. So a loop that the clouds darken completely is idle.
 - Steps from several clients add up, along with the pace. Other clients' polls and orders take effect during a long step, even if they've only just connected. A step can't be called off. One that has begun finishes even if its client leaves, but the requests behind it may be dropped.
 - If the machine can't keep the pace, the plant falls behind and doesn't catch up.
 - The pace stops as soon as a shutdown begins.

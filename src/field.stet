@@ -125,17 +125,23 @@ pub fn Field.flows(self, is_windy: Bool) -> List<Flow> {
     }
   }
 
-  // A loop whose valve passes 2 kg/s only goes without it if the pump can't serve one more loop,
-  // and all those that it serves are sunnier, or as sunny with a lower number.
+  // A working loop only goes without 2 kg/s if the pump can't give that to one more loop.
+  claim every i, dry in @loops {
+    if dry.is_working() and result[i] < 2_000 {
+      110 * @pump * @loops.size < 2_000 * (result.count(flow => flow >= 2_000) + 1)
+    }
+  }
+
+  // Any loop whose valve passes 2 kg/s only goes without it if all the smaller flows wouldn't add
+  // up to that, and the loops that have it are sunnier, or as sunny with a lower number.
   claim every i, dry in @loops {
     if result[i] < 2_000 <= 120 * dry.valve {
-      110 * @pump * @loops.size < 2_000 * (result.count(flow => flow >= 2_000) + 1)
-        and every j, served in @loops {
-          if result[j] >= 2_000 {
-            served.usable_sunshine() > dry.usable_sunshine()
-              or (served.usable_sunshine() == dry.usable_sunshine() and j < i)
-          }
+      pump.trickles(result) < 2_000 and every j, served in @loops {
+        if result[j] >= 2_000 {
+          served.usable_sunshine() > dry.usable_sunshine()
+            or (served.usable_sunshine() == dry.usable_sunshine() and j < i)
         }
+      }
     }
   }
 

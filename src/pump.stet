@@ -7,9 +7,7 @@ import ./share { share }
 // Returns each loop's flow, given the grams per second that the pump can supply, the flow that each
 // loop wants, and the watts of sunshine that each could collect.
 //
-// A loop with less than the safe flow collects nothing, so an even cut could darken the whole
-// field. Instead, as many loops as possible get the safe flow first, starting with the sunniest.
-// The rest is shared by what each still wants.
+// The working loops are served as if they were alone, and the idle ones get what they leave.
 pub fn divide(supply: Size, wants: [Flow], sunshine: [Size]) -> List<Flow> {
   require sunshine.size == wants.size
   claim result.size == wants.size
@@ -17,22 +15,49 @@ pub fn divide(supply: Size, wants: [Flow], sunshine: [Size]) -> List<Flow> {
 
   // No flow is made up, and none is held back while a loop wants it.
   claim result.sum() == min(supply, wants.sum())
+  claim is_in_turn(result, wants, sunshine)
 
-  // No loop has a safe flow while one that comes before it, and could use it, goes without.
+  // While a working loop is short, the idle ones get nothing. It only goes without a safe flow if
+  // the pump couldn't give one to one more loop.
   claim every i in 0..wants.size {
-    every j in 0..wants.size {
-      if result[i] < 2_000 <= wants[i] and result[j] >= 2_000 {
-        sunshine[j] > sunshine[i] or (sunshine[j] == sunshine[i] and j < i)
-      }
+    if is_working(wants[i], sunshine[i]) and result[i] < wants[i] {
+      (result[i] >= 2_000 or supply < 2_000 * (result.count(flow => flow >= 2_000) + 1))
+        and every j in 0..wants.size { is_working(wants[j], sunshine[j]) or result[j] == 0 }
     }
   }
 
-  // A loop only goes without if the pump couldn't give one more loop a safe flow.
+  if wants.sum(want => i128(want)) <= supply { return copy wants }
+
+  working = List<Flow>.filled_by(wants.size, i => if is_working(wants[i], sunshine[i]) {
+    wants[i]
+  } else {
+    0
+  })
+
+  left = supply - working.sum(want => i128(want))
+  if left <= 0 { return ration(supply, working, sunshine) }
+
+  idle = ration(Int(left), List<Flow>.filled_by(wants.size, i => wants[i] - working[i]), sunshine)
+  flows = List<Flow>.filled_by(wants.size, i => working[i] + idle[i])
+  proof trickles_are_within(flows, idle.map(flow => trickle(flow)))
+  flows
+}
+
+// A loop only wants less than the safe flow if its valve won't pass that much.
+fn is_working(want: Flow, sunshine: Size) -> Bool { want >= oil.safe_flow and sunshine > 0 }
+
+// A loop with less than the safe flow collects nothing, so an even cut could darken the whole
+// field. Instead, as many loops as possible get the safe flow first, starting with the sunniest.
+// The rest is shared by what each still wants.
+fn ration(supply: Size, wants: [Flow], sunshine: [Size]) -> List<Flow> {
+  require sunshine.size == wants.size
+  claim result.size == wants.size
+  claim every i in 0..wants.size { result[i] <= wants[i] }
+  claim result.sum() == min(supply, wants.sum())
+  claim is_in_turn(result, wants, sunshine)
   claim every i in 0..wants.size {
     if result[i] < 2_000 <= wants[i] { supply < 2_000 * (result.count(flow => flow >= 2_000) + 1) }
   }
-
-  if wants.sum(want => i128(want)) <= supply { return copy wants }
 
   var flows = List<Flow>.filled(wants.size, 0), left = supply
 
@@ -68,7 +93,41 @@ pub fn divide(supply: Size, wants: [Flow], sunshine: [Size]) -> List<Flow> {
 
   extras = share(left, List.filled_by(wants.size, i => u32(wants[i] - flows[i])))
   prove every i in 0..wants.size { extras[i] <= left }
-  List.filled_by(wants.size, i => flows[i] + extras[i])
+  rations = List<Flow>.filled_by(wants.size, i => flows[i] + extras[i])
+  proof trickles_are_within(rations, extras.map(extra => Int(extra)))
+  rations
+}
+
+// Whether a loop that could use a safe flow only goes without if all the trickles wouldn't make
+// one, and the loops that have one are sunnier, or as sunny with a lower number.
+spec fn is_in_turn(flows: [Flow], wants: [Flow], sunshine: [Size]) -> Bool {
+  flows.size == wants.size and sunshine.size == wants.size and every i in 0..wants.size {
+    if flows[i] < 2_000 <= wants[i] {
+      trickles(flows) < 2_000 and every j in 0..wants.size {
+        if flows[j] >= 2_000 {
+          sunshine[j] > sunshine[i] or (sunshine[j] == sunshine[i] and j < i)
+        }
+      }
+    }
+  }
+}
+
+// The total of the flows that are too small for a mirror to focus on.
+pub spec fn trickles(flows: [Flow]) -> Int { flows.sum(flow => trickle(flow)) }
+
+spec fn trickle(flow: Int) -> Int {
+  if flow < 2_000 { flow } else { 0 }
+}
+
+proof fn trickles_are_within(flows: [Flow], limits: [Int]) {
+  require limits.size == flows.size
+  claim if every i in 0..flows.size { trickle(flows[i]) <= limits[i] } {
+    trickles(flows) <= limits.sum()
+  }
+
+  if flows.size > 0 {
+    trickles_are_within(flows[..flows.size - 1], limits[..limits.size - 1])
+  }
 }
 
 // It takes 2 kg/s for each loop that `fewer` serves, and for one more, to serve them all and

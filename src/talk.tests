@@ -171,8 +171,16 @@ fn expect_as_logged(plant: Plant, log: Logbook) {
 fn expect_sunniest_served(plant: Plant, log: Logbook) {
   flows = answer(plant, :loops(:all)).lines()[1..].map(line => readings(line, "flow_kgs")[0])
   open = [0, 1, 2].filter(i => 120 * log.valves[i] >= 2_000)
+  working = open.filter(i => log.usable_watts(i) > 0)
+
+  // No report shows what a loop wants, so this alone is asked of the plant.
+  wants = plant.field.loops.map(each => each.wanted_flow(log.is_windy()))
+  left = max(330 * log.pump - working.sum(i => wants[i]), 0)
+  expect [0, 1, 2].filter(i => not working.has(i)).sum(i => flows[i]) <= left
+
   served = open.filter(i => flows[i] >= 2_000)
-  expect served.size == min(open.size, 330 * log.pump / 2_000)
+  expect served.size
+    == min(working.size, 330 * log.pump / 2_000) + min(open.size - working.size, left / 2_000)
   for dry in open.filter(i => not served.has(i)) {
     expect served.all(i => (-log.usable_watts(i), i) < (-log.usable_watts(dry), dry))
   }
