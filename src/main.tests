@@ -658,3 +658,21 @@ test "a little more pump goes to the sunny loops and not a dark one, and so give
     expect loops("flow_kgs").join(" ") == "{sunny} 0.000 0.000 0.000 0.000 0.000"
   })
 }
+
+test "one hot loop keeps the reserve full, though the mixed oil is under 300 °C" {
+  with_loops(8, () => {
+    send_all(["SUN 1 900", "VALVE 1 17"])
+    step_a_week()
+    expect statuses(["outlet_c", "steam_kw", "charge_kw", "hot_salt_kg"])
+      == ["286.2", "0", "32", "143999.744"]
+    expect energy_joules("heater") == 0
+  })
+}
+
+test "one hot loop keeps the reserve of 30 loops full" {
+  with_loops(30, () => {
+    send_all(["SUN 1 900", "STEP 86400"])
+    expect statuses(["outlet_c", "steam_kw", "charge_kw", "hot_salt_kg"])
+      == ["275.1", "0", "120", "539999.040"]
+  })
+}
