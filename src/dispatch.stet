@@ -21,6 +21,8 @@ pub data Dispatch { oil_to_steam: u32, oil_to_salt: u32, salt_to_steam: u32 }
 pub fn dispatch(edit tanks: Tanks, offer: Offer, demand: Demand, floor: Percent) -> Dispatch {
   spec steam = result.oil_to_steam + result.salt_to_steam
   spec floor_grams = 1_800_000 * floor * (old tanks).loops
+  spec missing_kj = max(18_000_000 * (old tanks).loops - (old tanks).hot_grams, 0) / 8
+  spec due_refill = min(missing_kj, min(Int(offer.chargeable_kj), 1_500 * (old tanks).loops))
 
   claim tanks.loops == old tanks.loops
   claim tanks.stored_kj() == old tanks.stored_kj() + result.oil_to_salt - result.salt_to_steam
@@ -44,6 +46,9 @@ pub fn dispatch(edit tanks: Tanks, offer: Offer, demand: Demand, floor: Percent)
   claim if steam > 0 and tanks.hot_grams < 18_000_000 * tanks.loops {
     result.oil_to_salt == min(Int(offer.chargeable_kj), 1_500 * tanks.loops)
   }
+
+  // It's refilled by the hot loops, however little the mixed oil has to give.
+  claim result.oil_to_salt >= due_refill
 
   claim max(result.oil_to_salt, result.salt_to_steam) <= 1_500 * tanks.loops
 

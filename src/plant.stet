@@ -113,6 +113,15 @@ pub fn Plant.tick(edit self) {
     returned == loops.outflow(given).joules or returned >= 300 * 24 * given.sum() / 10
   }
 
+  // **Refilling.** However cool the other loops are, a short reserve gains all that the hot ones
+  // can give it, up to 1,500 kW a loop.
+  claim last Stream.offer(leaving) returned _
+    and @tanks.stored_kj() * 1_000 + @last_second.protection
+      >= 1_000 * min(
+        old @tanks.stored_kj() + min(Int(leaving.chargeable_kj), 1_500 * @tanks.loops),
+        @tanks.reserve_kj(),
+      )
+
   claim @last_second.delivered + @last_second.unmet == 1_000 * @demand
   claim before dispatch(_, _, asked, floor) { asked == old @demand and floor == old @floor }
 
