@@ -19,6 +19,7 @@
 13. Until a `FLOOR` is sent, the floor is 10, which holds back just the reserve.
 14. While the sunshine, orders, valves and pump stay the same, the same working loops have at least 2 kg/s.
 15. No idle loop gets flow while a working one has less than it wants.
+16. Cool loops never keep a hot one from refilling the reserve.
 
 ## Other rules
 - Each start is a fresh plant, with no bookings and an empty log.

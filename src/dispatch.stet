@@ -9,8 +9,8 @@ pub type Demand = Int where 0 <= it <= 10_000_000
 
 // The heat that the oil can give up before it returns to the field.
 pub data Offer {
-  kj: u32,
-  chargeable_kj: u32,  // The heat from loops that are hot enough to make hot salt.
+  kj: u32,             // Once it has mixed.
+  chargeable_kj: u32,  // From the loops that are hot enough to make hot salt, before it mixes.
 }
 
 // In kilojoules.
@@ -18,6 +18,8 @@ pub data Dispatch { oil_to_steam: u32, oil_to_salt: u32, salt_to_steam: u32 }
 
 // The oil refills the freeze reserve first, then makes steam, and then charges the tanks. The tanks
 // make up what steam still lacks, down to the floor or the reserve, whichever is higher.
+//
+// Only refilling may take more than the mixed oil offers, or cool loops could starve the reserve.
 pub fn dispatch(edit tanks: Tanks, offer: Offer, demand: Demand, floor: Percent) -> Dispatch {
   spec steam = result.oil_to_steam + result.salt_to_steam
   spec floor_grams = 1_800_000 * floor * (old tanks).loops
@@ -27,7 +29,7 @@ pub fn dispatch(edit tanks: Tanks, offer: Offer, demand: Demand, floor: Percent)
   claim tanks.loops == old tanks.loops
   claim tanks.stored_kj() == old tanks.stored_kj() + result.oil_to_salt - result.salt_to_steam
   claim tanks.hot_grams == old tanks.hot_grams + 8 * (result.oil_to_salt - result.salt_to_steam)
-  claim result.oil_to_steam + result.oil_to_salt <= offer.kj and steam <= demand
+  claim steam <= demand
   claim result.oil_to_salt == 0 or result.salt_to_steam == 0
   claim result.oil_to_salt <= offer.chargeable_kj
 
@@ -47,14 +49,16 @@ pub fn dispatch(edit tanks: Tanks, offer: Offer, demand: Demand, floor: Percent)
     result.oil_to_salt == min(Int(offer.chargeable_kj), 1_500 * tanks.loops)
   }
 
-  // It's refilled by the hot loops, however little the mixed oil has to give.
+  // It's refilled by the hot loops, however little the mixed oil has to give. Steam and further
+  // charging only get what that leaves of the mixed oil's heat.
   claim result.oil_to_salt >= due_refill
+  claim result.oil_to_steam + result.oil_to_salt <= max(Int(offer.kj), due_refill)
 
   claim max(result.oil_to_salt, result.salt_to_steam) <= 1_500 * tanks.loops
 
   // Steam only goes short once the oil is spent, and the tanks are giving all that they may.
   claim if steam < demand {
-    result.oil_to_steam + result.oil_to_salt == offer.kj
+    result.oil_to_steam + result.oil_to_salt >= offer.kj
       and (tanks.hot_grams <= max(18_000_000 * tanks.loops, floor_grams)
         or result.salt_to_steam == 1_500 * tanks.loops)
   }
@@ -68,11 +72,11 @@ pub fn dispatch(edit tanks: Tanks, offer: Offer, demand: Demand, floor: Percent)
     tanks.cold_grams == 0 or result.oil_to_salt == 1_500 * tanks.loops
   }
 
-  offered = Int(offer.kj)
   max_charge = min(Int(offer.chargeable_kj), min(tanks.room_kj(), tanks.exchanger_kw()))
-  refill = min(offered, min(tanks.shortfall_kj(), max_charge))
-  oil_to_steam = min(offered - refill, demand)
-  oil_to_salt = min(offered - oil_to_steam, max_charge)
+  refill = min(tanks.shortfall_kj(), max_charge)
+  left = max(Int(offer.kj) - refill, 0)
+  oil_to_steam = min(left, demand)
+  oil_to_salt = min(refill + left - oil_to_steam, max_charge)
   max_drain = min(tanks.above_kj(floor), min(tanks.spare_kj(), tanks.exchanger_kw()))
   salt_to_steam = min(demand - oil_to_steam, max_drain)
 

@@ -62,6 +62,14 @@ test "a short reserve is refilled before steam is made, if the oil is hot enough
   expect split(-9_000, warm(1_000), 5_000) == (1_000, 0, 0)
 }
 
+test "hot loops refill the reserve however cool the mixed oil is, and do no more than that" {
+  expect split(-300, Offer { kj: each(0, 299, 300), chargeable_kj: 900 }, 5_000) == (0, 300, 0)
+  expect split(-300, Offer { kj: 350, chargeable_kj: 900 }, 20) == (20, 330, 0)
+  expect split(-9_000, Offer { kj: 0, chargeable_kj: 900 }, 0) == (0, 900, 0)
+  expect split(-9_000, Offer { kj: 0, chargeable_kj: 2_000 }, 0) == (0, 1_500, 0)
+  expect split(0, Offer { kj: 0, chargeable_kj: 900 }, 5_000) == (0, 0, 0)
+}
+
 test "freeze protection may spend the whole reserve" {
   var tanks = Tanks.new(1)
   expect tanks.drain_for_protection(2_249_990) == 2_249_990

@@ -217,7 +217,7 @@ spec fn chargeable_of_first(count: Int, loops: [HeatLoop], flows: [Flow]) -> Int
 pub fn Field.outflow(self, flows: [Flow]) -> Stream {
   require flows.size == @loops.size
   claim result.grams == flows.sum()
-  claim result.joules >= 60 * 24 * result.grams / 10
+  claim result.joules - 1_000 * result.chargeable_kj >= 60 * 24 * result.grams / 10
   claim result.joules == outflow_of_first(flows.size, @loops, flows)
 
   // Each loop at 380 °C or more may charge the salt with what it holds above 300 °C, and no other.

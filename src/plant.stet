@@ -104,13 +104,17 @@ pub fn Plant.tick(edit self) {
   claim @last_second.drained <= max(125 * (old @tanks.hot_grams - floor_grams), 0)
 
   // Freeze protection is no way around either. It pays for the tanks' leak of 4 kW a loop, and for
-  // at most 1 kJ to each cell of oil that's down to 60 °C. Nor is oil cooled below 300 °C for
-  // steam, which tracing might then have to make up.
+  // at most 1 kJ to each cell of oil that's down to 60 °C. Nor is the mixed oil cooled below 300
+  // °C, which tracing might then have to make up, except to refill the reserve.
   claim @last_second.protection + @last_second.heater >= 4_000 * @tanks.loops
   claim @last_second.protection + @last_second.heater
     <= 4_000 * @tanks.loops + 1_000 * @field.cold_cells()
   claim before Field.circulate(loops, given, returned, _) {
-    returned == loops.outflow(given).joules or returned >= 300 * 24 * given.sum() / 10
+    returned >= 300 * 24 * given.sum() / 10
+      or (last dispatch returned decided
+        and decided.oil_to_steam == 0
+        and decided.oil_to_salt <= (old @tanks).shortfall_kj()
+        and returned == loops.outflow(given).joules - 1_000 * decided.oil_to_salt)
   }
 
   // **Refilling.** However cool the other loops are, a short reserve gains all that the hot ones
