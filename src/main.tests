@@ -676,3 +676,15 @@ test "one hot loop keeps the reserve of 30 loops full" {
       == ["275.1", "0", "120", "539999.040"]
   })
 }
+
+test "wherever a client breaks off, just the lines with a newline count, and each gets its reply" {
+  text = "WIND 3\r\nWIND 12\nWIND 20\n"
+  sent = text[..each(1..=text.size)]
+  whole_lines = sent.count("\n")
+  with_server(() => {
+    expect write_bytes("leaver", sent, 1s).bytes() == "OK\n".repeat(whole_lines)
+    scenarios.close("leaver")
+    wait(1s)
+    expect status("wind_ms") == ["0", "3", "12", "20"][whole_lines]
+  })
+}

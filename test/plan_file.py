@@ -1,6 +1,7 @@
 #!/usr/bin/env python3
 """Runs README.md's example of sending a file of bookings, just as it's printed there."""
 import pathlib
+import random
 import subprocess
 import tempfile
 import textwrap
@@ -29,4 +30,30 @@ def a_file_of_10000_bookings_is_booked_whole():
         assert Client().lines("PLAN 10000") == ["id=10000 next_s=10000 every_s=0 DEMAND 10000"]
 
 
+def every_request_in_any_file_gets_its_reply():
+    """The largest file is far more than the sockets can buffer, and any may lack its last newline."""
+    draw = random.Random(0)
+    sizes = [(0, 0), (1, 0), (10_000, 1_024)] + [(draw.randrange(3_000), 0) for _ in range(10)]
+    for count, width in sizes:
+        plan, replies, booked = bytearray(), [], 0
+        for second in range(1, count + 1):
+            argument = draw.choice([b"20"] * 8 + [b"151", b"\xa0"])
+            booked += argument == b"20"
+            replies.append(f"OK id={booked}" if argument == b"20" else "ERR bad")
+            plan += draw.choice([b"\n", b"\r\n", b"\n\n", b"\r\n \t\r\n"])
+            plan += (b"AT %d WIND %s" % (second, argument)).ljust(width)
+
+        with server():
+            assert send_as_the_readme_shows(plan + draw.choice([b"", b"\n"])) == replies
+            assert Client().ask("AT 1 CLEAR") == {"id": str(booked + 1)}
+
+
+def the_example_ends_where_a_line_closes_the_connection():
+    plan = b"AT 1 CLEAR\n" * 5_000 + b"HELLO\n" + b"AT 1 CLEAR\n" * 4_999
+    with server():
+        assert send_as_the_readme_shows(plan)[4_999:] == ["OK id=5000", "ERR unknown"]
+
+
 a_file_of_10000_bookings_is_booked_whole()
+every_request_in_any_file_gets_its_reply()
+the_example_ends_where_a_line_closes_the_connection()
