@@ -20,6 +20,7 @@
 14. While the sunshine, orders, valves and pump stay the same, the same working loops have at least 2 kg/s.
 15. No idle loop gets flow while a working one has less than it wants.
 16. Cool loops never keep a hot one from refilling the reserve.
+17. A line only counts once its newline has come, and a request is only sure to have been carried out once its reply has been read.
 
 ## Other rules
 - Each start is a fresh plant, with no bookings and an empty log.
