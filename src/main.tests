@@ -688,3 +688,22 @@ test "wherever a client breaks off, just the lines with a newline count, and eac
     expect status("wind_ms") == ["0", "3", "12", "20"][whole_lines]
   })
 }
+
+test "a lone cloud shades by whole percents, and many thin ones each pass their part" {
+  with_loops(1, () => {
+    send_all(["SUN all 1000", "CLOUD 70 1 60", "STEP 25"])
+    expect loops("sun_wm2") == ["710,710,710,710"]
+
+    for (count, cloud, low, high) in [
+      (10, "CLOUD 10 100 1", 334, 363),
+      (100, "CLOUD 1 100 1", 352, 381),
+      (100, "CLOUD 1 100 10", 591, 620),
+    ] {
+      send_all(["CLEAR", "{cloud}\n".repeat(count), "STEP 5"])
+      expect status("clouds") == "{count}"
+      for sun in loops("sun_wm2")[0].split(',') {
+        expect low <= (sun.to_int() else panic("a number")) <= high
+      }
+    }
+  })
+}
