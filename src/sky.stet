@@ -17,6 +17,7 @@ pub data Cloud {
 data Drifting { cloud: Cloud, front: Size = 0 }
 
 pub type Sky { clouds: List<Drifting> = [] }
+  claim @clouds.size <= max_clouds
 
 pub data TooManyClouds {}
 
@@ -38,6 +39,15 @@ pub fn Sky.drift(edit self, loops: LoopCount) {
 
 // How much of the sunshine reaches a loop. Each cloud dims what the others let through.
 pub fn Sky.daylight(self, index: u16) -> Percent {
+  // **Clouds.** It's within 1.02 of the exact percentage, which is 14.3 W/m² of the strongest sun.
+  spec whole = exact_whole(@clouds)
+  claim (100 * result * whole - 10_000 * exact_part(@clouds, index)).abs() <= 102 * whole
+
+  // A lone cloud's shade is rounded down to a whole percent.
+  claim if @clouds is [lone] {
+    result == 100 - lone.cloud.shade * lone.cover(index) / lone.cloud.seconds_per_loop
+  }
+
   var light: Percent = 100
   for each in @clouds {
     shade = each.shade_on(index)
@@ -55,4 +65,25 @@ fn Drifting.shade_on(self, index: u16) -> Percent {
   start = Int(index) * loop_width
   covered = min(@front, start + loop_width) - max(@back(), start)
   if covered <= 0 { 0 } else { @cloud.shade * covered / loop_width }
+}
+
+// How many of a loop's steps lie under the cloud, if each is a second of the cloud's travel.
+spec fn Drifting.cover(self, index: Int) -> Int {
+  steps = @cloud.seconds_per_loop
+  past_start = @front - index * steps
+  past_start.clamp(0, steps) - (past_start - @cloud.width * steps).clamp(0, steps)
+}
+
+// Clouds let through exactly `exact_part / exact_whole` of the sunshine.
+spec fn exact_part(clouds: [Drifting], index: Int) -> Int {
+  last = clouds.last() else return 1
+  exact_part(clouds[..clouds.size - 1], index)
+    * (100 * last.cloud.seconds_per_loop - last.cloud.shade * last.cover(index))
+}
+
+spec fn exact_whole(clouds: [Drifting]) -> Int {
+  claim result > 0
+
+  last = clouds.last() else return 1
+  exact_whole(clouds[..clouds.size - 1]) * (100 * last.cloud.seconds_per_loop)
 }

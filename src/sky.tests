@@ -1,3 +1,5 @@
+import ./heat_loop { HeatLoop, Setting }
+
 // The daylight on four loops, some seconds after these clouds set out.
 fn daylight_after(seconds: Int, clouds: [Cloud]) -> List<Percent> {
   var sky = Sky.clear()
@@ -29,4 +31,32 @@ test "the sky holds 100 clouds, and has room again once they've passed" {
 
   for _ in 0..60 { sky.drift(4) }
   expect sky.cloud_count() == 0
+}
+
+type Copies = Int where 1 <= it <= 100
+type Elapsed = Int where 0 <= it <= 100
+
+test "however many clouds overlap, wholly or partly, a mirror is within 15 W/m² of the exact figure" (
+  bunches: List<(Copies, Percent, Elapsed)>,
+) {
+  var sky = Sky.clear(), exact = 1_400.0
+  for (copies, shade, elapsed) in bunches {
+    for _ in 0..min(copies, 100 - sky.cloud_count()) {
+      // In 100 seconds, this cloud comes to cover all of the first loop.
+      sky.clouds.push(Drifting {
+        cloud: Cloud { shade, width: 1, seconds_per_loop: 100 },
+        front: elapsed,
+      })
+
+      exact *= 1.0 - F64(shade * elapsed) / 10_000.0
+    }
+
+    shaded = HeatLoop {
+      ..HeatLoop.new(),
+      settings: [Setting { sunshine: 1_400 }; 4],
+      daylight: sky.daylight(0),
+    }
+
+    expect (F64(shaded.sunshine(0)) - exact).abs() <= 15.0
+  }
 }

@@ -83,25 +83,33 @@ fn Logbook.is_windy(self) -> Bool {
   @winds.last_where(speed => speed is not 11..=13) is some(speed) and speed >= 14
 }
 
-// Each cloud is 40 steps wide and moves by one a second, and a loop is 20 steps wide.
-fn Logbook.sunshine(self, index: Int) -> List<Int> {
-  var light = 100
-  for cloud in @clouds {
-    front = @seconds - cloud.sent_at
-    steps = List.filled_by(20, step => 20 * index + step)
-    covered = steps.count(step => front - 40 <= step < front)
-    light = light * (100 - cloud.shade * covered / 20) / 100
-  }
+// The percentage that each cloud over a loop blocks, in twentieths. Each is 40 steps wide and moves
+// by one a second, and a loop is 20 steps wide.
+fn Logbook.shades(self, index: Int) -> List<Int> {
+  steps = List.filled_by(20, step => 20 * index + step)
+  @clouds
+    .map(cloud => {
+      front = @seconds - cloud.sent_at
+      cloud.shade * steps.count(step => front - 40 <= step < front)
+    })
+    .filter(shade => shade > 0)
+}
 
-  @sun[index].map(sun => sun * light / 100)
+// A lone cloud shades by whole percents, and several have to come within 15 W/m² of the exact
+// figure.
+fn Logbook.allows(self, index: Int, at: Int, shown: Int) -> Bool {
+  (sun, shades) = (@sun[index][at], @shades(index))
+  if shades.size <= 1 { return shown == sun * (100 - shades.sum() / 20) / 100 }
+
+  var exact = F64(sun)
+  for shade in shades { exact *= 1.0 - F64(shade) / 2_000.0 }
+  (F64(shown) - exact).abs() <= 15.0
 }
 
 // The watts that a loop's mirrors give, each of which is 600 m² over four cells.
 fn watts(sunshine: [Int], focuses: [Int]) -> Int {
   List.filled_by(4, at => 4 * (150 * sunshine[at] * focuses[at] / 100)).sum()
 }
-
-fn Logbook.usable_watts(self, index: Int) -> Int { watts(@sunshine(index), [@orders[index]; 4]) }
 
 fn send(edit plant: Plant, request: Str) {
   match protocol.parse(request) {
@@ -152,7 +160,7 @@ fn expect_as_logged(plant: Plant, log: Logbook) {
   for i, line in answer(plant, :loops(:all)).lines()[1..] {
     expect readings(line, "valve") == [log.valves[i]]
     expect readings(line, "order") == [log.orders[i]; 4]
-    expect readings(line, "sun_wm2") == log.sunshine(i)
+    for at, shown in readings(line, "sun_wm2") { expect log.allows(i, at, shown) }
 
     reasons = (line.cut_last('=').1 else panic("a reason")).split(',').list()
     for at, focus in readings(line, "focus") {
@@ -169,9 +177,11 @@ fn expect_as_logged(plant: Plant, log: Logbook) {
 }
 
 fn expect_sunniest_served(plant: Plant, log: Logbook) {
-  flows = answer(plant, :loops(:all)).lines()[1..].map(line => readings(line, "flow_kgs")[0])
+  lines = answer(plant, :loops(:all)).lines()[1..]
+  flows = lines.map(line => readings(line, "flow_kgs")[0])
+  usable = lines.map(line => watts(readings(line, "sun_wm2"), readings(line, "order")))
   open = [0, 1, 2].filter(i => 120 * log.valves[i] >= 2_000)
-  working = open.filter(i => log.usable_watts(i) > 0)
+  working = open.filter(i => usable[i] > 0)
 
   // No report shows what a loop wants, so this alone is asked of the plant.
   wants = plant.field.loops.map(each => each.wanted_flow(log.is_windy()))
@@ -182,7 +192,7 @@ fn expect_sunniest_served(plant: Plant, log: Logbook) {
   expect served.size
     == min(working.size, 330 * log.pump / 2_000) + min(open.size - working.size, left / 2_000)
   for dry in open.filter(i => not served.has(i)) {
-    expect served.all(i => (-log.usable_watts(i), i) < (-log.usable_watts(dry), dry))
+    expect served.all(i => (-usable[i], i) < (-usable[dry], dry))
   }
 }
 
