@@ -37,7 +37,7 @@
 - Mirrors, valves and the pump move at once, so a poll shows an order's effect before any time has passed.
 - An order to track that's given in a high wind is accepted, and takes effect when the wind drops.
 - A mirror that's tracking in the dark still shows its focus.
-- `sun_wm2` is what gets through the clouds. Overlapping clouds dim it in turn, each rounding down to a whole percent.
+- `sun_wm2` is what gets through the clouds. Their shade on a loop is rounded down to a whole percent, once for all of them, so a loop may get up to 1% of the sunshine more than the exact figure.
 - `oil_c` is the oil at the end of each mirror's stretch. `outlet_c` is the loops' oil once it has mixed, or `none` if nothing flows.
 - A spill is put down to the mirror's order for what that alone would spill, and the rest to wind, flow or heat, in that order.
 - A short pump ranks the loops by the sunshine that their orders would let them collect, after the clouds and even in a high wind. So a loop that the clouds darken completely is idle.

@@ -5,6 +5,10 @@ import ./units { LoopCount, Percent }
 
 const max_clouds = 100
 
+// Light passes through the clouds in these, since each cloud's rounding adds to the others'.
+const full_light = 1_000_000
+type Millionths = Int where 0 <= it <= full_light
+
 pub type SecondsPerLoop = Int where 1 <= it <= 3_600
 
 pub data Cloud {
@@ -48,23 +52,36 @@ pub fn Sky.daylight(self, index: u16) -> Percent {
     result == 100 - lone.cloud.shade * lone.cover(index) / lone.cloud.seconds_per_loop
   }
 
-  var light: Percent = 100
-  for each in @clouds {
+  var light: Millionths = full_light
+  for done, each in @clouds {
+    invariant is_near_exact(light, @clouds[..done], index)
+    invariant if done == 0 { light == full_light }
+    invariant if done == 1 { light == full_light - @clouds[0].shade_on(index) }
+
     shade = each.shade_on(index)
-    if shade > 0 { light = light * (100 - shade) / 100 }
+    proof dimming_stays_near_exact(light, shade, @clouds[..done + 1], index)
+    if shade > 0 { light = light * (full_light - shade) / full_light }
   }
 
-  light
+  // Rounding the light up is rounding the shade down.
+  prove if @clouds is [lone] {
+    lone.shade_on(index) / 10_000
+      == lone.cloud.shade * lone.cover(index) / lone.cloud.seconds_per_loop
+  }
+
+  light.ceil_div(full_light / 100)
 }
 
 fn Drifting.back(self) -> Int { @front - @cloud.width * @cloud.seconds_per_loop }
 
 // A cloud's edge shades a loop by as much of it as it covers.
-fn Drifting.shade_on(self, index: u16) -> Percent {
+fn Drifting.shade_on(self, index: u16) -> Millionths {
+  claim result == 10_000 * @cloud.shade * @cover(index) / @cloud.seconds_per_loop
+
   loop_width = @cloud.seconds_per_loop
   start = Int(index) * loop_width
   covered = min(@front, start + loop_width) - max(@back(), start)
-  if covered <= 0 { 0 } else { @cloud.shade * covered / loop_width }
+  if covered <= 0 { 0 } else { full_light / 100 * @cloud.shade * covered / loop_width }
 }
 
 // How many of a loop's steps lie under the cloud, if each is a second of the cloud's travel.
@@ -86,4 +103,62 @@ spec fn exact_whole(clouds: [Drifting]) -> Int {
 
   last = clouds.last() else return 1
   exact_whole(clouds[..clouds.size - 1]) * (100 * last.cloud.seconds_per_loop)
+}
+
+// Whether this many millionths is the exact figure, give or take one for each cloud.
+spec fn is_near_exact(light: Int, clouds: [Drifting], index: Int) -> Bool {
+  (light * exact_whole(clouds) - 1_000_000 * exact_part(clouds, index)).abs()
+    <= clouds.size * exact_whole(clouds)
+}
+
+proof fn dimming_stays_near_exact(
+  light: Millionths,
+  shade: Millionths,
+  clouds: [Drifting],
+  index: Int,
+) {
+  require clouds.size > 0
+
+  spec earlier = clouds[..clouds.size - 1]
+  spec last = clouds[clouds.size - 1]
+
+  require is_near_exact(light, earlier, index)
+  require shade == 10_000 * last.cloud.shade * last.cover(index) / last.cloud.seconds_per_loop
+
+  spec dimmed = light * (1_000_000 - shade) / 1_000_000
+  claim is_near_exact(dimmed, clouds, index)
+
+  all = 100 * last.cloud.seconds_per_loop
+  passed = all - last.cloud.shade * last.cover(index)
+  prove 0 <= 1_000_000 * (all - passed) - shade * all < all
+  mul_monotonic(1_000_000 * (all - passed) - shade * all, all, light)
+  errors_add(
+    light,
+    earlier.size,
+    exact_part(earlier, index),
+    exact_whole(earlier),
+    dimmed,
+    passed,
+    all,
+  )
+}
+
+// Multiplying by `passed / all` makes an earlier error no larger, and its rounding adds one.
+proof fn errors_add(
+  light: Int,
+  error: Int,
+  part: Int,
+  whole: Int,
+  dimmed: Int,
+  passed: Int,
+  all: Int,
+) {
+  require whole > 0, 0 <= passed <= all
+  require (light * whole - 1_000_000 * part).abs() <= error * whole
+  require (dimmed * all - light * passed).abs() <= all
+  claim (dimmed * (whole * all) - 1_000_000 * (part * passed)).abs() <= (error + 1) * (whole * all)
+
+  mul_monotonic((dimmed * all - light * passed).abs(), all, whole)
+  mul_monotonic((light * whole - 1_000_000 * part).abs(), error * whole, passed)
+  mul_monotonic(passed, all, error * whole)
 }
