@@ -1,7 +1,7 @@
 # Notes
 
 ## Open questions
-- **What should a floor under 10 do?** The ticket allows 0 to 100 and has the tanks drain down to the floor, but the bottom 10% is the freeze reserve, which SPEC.md and rule 5 say is never spent on steam. That rule wins. `FLOOR 0` to `FLOOR 9` get `OK` and show in `STATUS` as they were sent, but steam stops at the reserve, just as with `FLOOR 10`. The owner may prefer them refused, or shown as 10.
+None.
 
 ## Rules that must always hold
 1. A mirror never focuses on a loop without enough flow.
@@ -30,6 +30,7 @@
 - Refilling the reserve comes before steam, from loops that are hot enough to refill it. So steam may go short for a while after dawn.
 - Steam doesn't wait in weak sun for the reserve to refill. Below about 210 W/m², a steady demand keeps the oil under the 380 °C that refilling takes, and the reserve runs down.
 - Once the reserve is gone, a backup heater stops a freeze. Its energy is reported apart.
+- `FLOOR 0` to `FLOOR 9` get `OK` and show in `STATUS` as they were sent, but steam stops at the reserve, just as with `FLOOR 10`.
 - `ENERGY`'s `reserve` is the full size, even when the hot tank is empty. What's left is the smaller of that and `stored`. It doesn't follow the floor.
 - A loop's flow goes by its total sunshine, wherever that falls. So oil that's heated early cools again under the dark mirrors, and heat may be spilled although the pump has flow to spare.
 - A fresh plant is dark and calm, with no demand. Its oil is at 200 °C, its hot tank holds just the reserve, its valves are open and its mirrors are tracking.
