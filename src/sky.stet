@@ -157,8 +157,4 @@ proof fn errors_add(
   require (light * whole - 1_000_000 * part).abs() <= error * whole
   require (dimmed * all - light * passed).abs() <= all
   claim (dimmed * (whole * all) - 1_000_000 * (part * passed)).abs() <= (error + 1) * (whole * all)
-
-  mul_monotonic((dimmed * all - light * passed).abs(), all, whole)
-  mul_monotonic((light * whole - 1_000_000 * part).abs(), error * whole, passed)
-  mul_monotonic(passed, all, error * whole)
 }
