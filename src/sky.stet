@@ -1,11 +1,13 @@
 // Clouds, which drift across the field from the first loop to the last.
 must only panic explicitly
 
+part proofs/sky
+
 import ./units { LoopCount, Percent }
 
 const max_clouds = 100
 
-// Light passes through the clouds in these, since each cloud's rounding adds to the others'.
+// Each cloud's rounding adds to the others', so light is counted much more finely than a percent.
 const full_light = 1_000_000
 type Millionths = Int where 0 <= it <= full_light
 
@@ -103,58 +105,4 @@ spec fn exact_whole(clouds: [Drifting]) -> Int {
 
   last = clouds.last() else return 1
   exact_whole(clouds[..clouds.size - 1]) * (100 * last.cloud.seconds_per_loop)
-}
-
-// Whether this many millionths is the exact figure, give or take one for each cloud.
-spec fn is_near_exact(light: Int, clouds: [Drifting], index: Int) -> Bool {
-  (light * exact_whole(clouds) - 1_000_000 * exact_part(clouds, index)).abs()
-    <= clouds.size * exact_whole(clouds)
-}
-
-proof fn dimming_stays_near_exact(
-  light: Millionths,
-  shade: Millionths,
-  clouds: [Drifting],
-  index: Int,
-) {
-  require clouds.size > 0
-
-  spec earlier = clouds[..clouds.size - 1]
-  spec last = clouds[clouds.size - 1]
-
-  require is_near_exact(light, earlier, index)
-  require shade == 10_000 * last.cloud.shade * last.cover(index) / last.cloud.seconds_per_loop
-
-  spec dimmed = light * (1_000_000 - shade) / 1_000_000
-  claim is_near_exact(dimmed, clouds, index)
-
-  all = 100 * last.cloud.seconds_per_loop
-  passed = all - last.cloud.shade * last.cover(index)
-  prove 0 <= 1_000_000 * (all - passed) - shade * all < all
-  mul_monotonic(1_000_000 * (all - passed) - shade * all, all, light)
-  errors_add(
-    light,
-    earlier.size,
-    exact_part(earlier, index),
-    exact_whole(earlier),
-    dimmed,
-    passed,
-    all,
-  )
-}
-
-// Multiplying by `passed / all` makes an earlier error no larger, and its rounding adds one.
-proof fn errors_add(
-  light: Int,
-  error: Int,
-  part: Int,
-  whole: Int,
-  dimmed: Int,
-  passed: Int,
-  all: Int,
-) {
-  require whole > 0, 0 <= passed <= all
-  require (light * whole - 1_000_000 * part).abs() <= error * whole
-  require (dimmed * all - light * passed).abs() <= all
-  claim (dimmed * (whole * all) - 1_000_000 * (part * passed)).abs() <= (error + 1) * (whole * all)
 }
