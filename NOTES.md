@@ -16,7 +16,7 @@ None.
 10. A booked run gives, to the joule, what sending the same requests by hand at those seconds gives, however its time is cut into steps or paced.
 11. However heavy the plan, other clients' polls and orders still get through during a step.
 12. Steam never takes the hot tank below the floor, nor lowers one that's already below it. The floor limits nothing else: not steam from the oil, charging or freeze protection.
-13. Until a `FLOOR` is sent, the floor is 10, which holds back just the reserve.
+13. Until a `FLOOR` is sent, the floor is 10, which holds back just the reserve. `FLOOR 0` to `FLOOR 9` get `OK` and show in `STATUS` as they were sent, but steam stops at the reserve, just as with `FLOOR 10`.
 14. While the sunshine, orders, valves and pump stay the same, the same working loops have at least 2 kg/s.
 15. No idle loop gets flow while a working one has less than it wants.
 16. Cool loops never keep a hot one from refilling the reserve.
@@ -30,7 +30,6 @@ None.
 - Refilling the reserve comes before steam, from loops that are hot enough to refill it. So steam may go short for a while after dawn.
 - Steam doesn't wait in weak sun for the reserve to refill. Below about 210 W/m², a steady demand keeps the oil under the 380 °C that refilling takes, and the reserve runs down.
 - Once the reserve is gone, a backup heater stops a freeze. Its energy is reported apart.
-- `FLOOR 0` to `FLOOR 9` get `OK` and show in `STATUS` as they were sent, but steam stops at the reserve, just as with `FLOOR 10`.
 - `ENERGY`'s `reserve` is the full size, even when the hot tank is empty. What's left is the smaller of that and `stored`. It doesn't follow the floor.
 - A loop's flow goes by its total sunshine, wherever that falls. So oil that's heated early cools again under the dark mirrors, and heat may be spilled although the pump has flow to spare.
 - A fresh plant is dark and calm, with no demand. Its oil is at 200 °C, its hot tank holds just the reserve, its valves are open and its mirrors are tracking.

@@ -104,8 +104,8 @@ pub fn Plant.tick(edit self) {
   claim @last_second.drained <= max(125 * (old @tanks.hot_grams - floor_grams), 0)
 
   // Freeze protection is no way around either. It pays for the tanks' leak of 4 kW a loop, and for
-  // at most 1 kJ to each cell of oil that's down to 60 °C. Nor is the mixed oil cooled below 300
-  // °C, which tracing might then have to make up, except to refill the reserve.
+  // at most 1 kJ to each cell of oil that's down to 60 °C. Only refilling the reserve may cool
+  // the mixed oil below 300 °C, which tracing might then have to make up.
   claim @last_second.protection + @last_second.heater >= 4_000 * @tanks.loops
   claim @last_second.protection + @last_second.heater
     <= 4_000 * @tanks.loops + 1_000 * @field.cold_cells()
