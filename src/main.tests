@@ -1,6 +1,7 @@
 // These tests run the real main on a simulated network and clock.
 import tasks
 import server/scenarios { checkpoint, send_sigterm, wait, write_bytes }
+import ./readings { joules, number, numbers, reading }
 
 with scenarios
 
@@ -11,15 +12,6 @@ fn with_server(scenario: fn()) {
 // Sends a request on the named connection, which stays open, and returns the reply.
 fn send(connection: Str, request: Str) -> Text {
   write_bytes(connection, "{request}\n", 10s).bytes().utf8_lossy().trim_end()
-}
-
-// Returns what follows `name=` in a reply.
-fn reading(reply: Str, name: Str) -> Text {
-  for word in reply.words() {
-    if word.strip_prefix("{name}=") is some(value) { return value }
-  }
-
-  panic("{reply} has no {name}")
 }
 
 fn status(name: Str) -> Text { reading(send("poller", "STATUS"), name) }
@@ -79,9 +71,7 @@ test "a loop that loses its flow turns its mirrors away at once" {
   })
 }
 
-fn energy_joules(name: Str) -> Int {
-  reading(send("poller", "ENERGY"), "{name}_mj").replace(".", "").to_int() else panic("a number")
-}
+fn energy_joules(name: Str) -> Int { joules(send("poller", "ENERGY"), name) }
 
 test "a sunny morning makes steam and stores the surplus, which carries on after sunset" {
   with_server(() => {
@@ -147,7 +137,7 @@ test "time stands still until a pace is set, and stops again at a pace of 0" {
     expect status("time_s") == "0"
 
     order(["PACE {each(1, 3_600)}"])
-    pace = status("pace").to_int() else panic("a number")
+    pace = number(send("poller", "STATUS"), "pace")
     wait(3s)
     order(["PACE 0"])
     wait(5s)
@@ -610,8 +600,8 @@ fn step_a_week() {
 
 // The numbers of the loops that have at least 2 kg/s.
 fn served_loops() -> List<Int> {
-  flows = loops("flow_kgs").map(flow => flow.to_float() else panic("a number"))
-  List.filled_by(flows.size, i => i + 1).filter(number => flows[number - 1] >= 2.0)
+  flows = send("poller", "LOOPS").lines()[1..].map(line => number(line, "flow_kgs"))
+  List.filled_by(flows.size, i => i + 1).filter(n => flows[n - 1] >= 2_000)
 }
 
 test "in even sun, a short pump stays with the first loops, which keep the reserve full" {
@@ -701,9 +691,7 @@ test "a lone cloud shades by whole percents, and many thin ones each pass their 
     ] {
       send_all(["CLEAR", "{cloud}\n".repeat(count), "STEP 5"])
       expect status("clouds") == "{count}"
-      for sun in loops("sun_wm2")[0].split(',') {
-        expect low <= (sun.to_int() else panic("a number")) <= high
-      }
+      for sun in numbers(send("poller", "LOOPS"), "sun_wm2") { expect low <= sun <= high }
     }
   })
 }

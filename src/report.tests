@@ -1,5 +1,6 @@
 // A client checks the rules through these reports, so each reading has to be the one it's named
 // for.
+import ./readings { joules, number }
 import ./sky
 
 // Two loops in different sunshine, with a cloud over the first and the second throttled.
@@ -15,21 +16,11 @@ fn busy_plant(demand: Int) -> Plant {
   plant
 }
 
-// A reading's digits, without their decimal point.
-fn number(report: Str, name: Str) -> Int {
-  for word in report.words() {
-    value = word.strip_prefix("{name}=") else continue
-    return value.replace(".", "").to_int() else panic("a number")
-  }
-
-  panic("{report} has no {name}")
-}
-
 test "a fresh plant reports just its oil and its reserve" {
   plant = Plant.new(2)
   expect status(plant)
     == "OK time_s=0 pace=0 wind_ms=0 high_wind=no clouds=0 pump=100 flow_kgs=4.000 outlet_c=200.0 demand_kw=0 steam_kw=0 charge_kw=0 drain_kw=0 spill_kw=0 hot_salt_kg=36000.000 cold_salt_kg=324000.000 floor=10"
-  expect ["stored", "reserve", "oil", "start"].map(name => number(energy(plant), "{name}_mj"))
+  expect ["stored", "reserve", "oil", "start"].map(name => joules(energy(plant), name))
     == [4_500_000_000, 4_500_000_000, 2_304_000_000, 6_804_000_000]
 }
 
@@ -46,12 +37,12 @@ test "the powers in STATUS are what ENERGY gained in the last second" {
     ("drain", "drained"),
     ("spill", "spilled"),
   ] {
-    gain = number(after, "{meter}_mj") - number(before, "{meter}_mj")
+    gain = joules(after, meter) - joules(before, meter)
     expect number(now, "{power}_kw") == gain / 1_000
   }
 
   expect number(now, if plant.demand == 1_000 { "charge_kw" } else { "drain_kw" }) > 0
-  expect 125 * number(now, "hot_salt_kg") == number(after, "stored_mj")
+  expect 125 * number(now, "hot_salt_kg") == joules(after, "stored")
   expect number(now, "clouds") == 1
 }
 
@@ -59,9 +50,9 @@ test "ENERGY still adds up once the backup heater has run" {
   var plant = Plant.new(1)
   for _ in 0..72 * 3_600 { plant.tick() }
   report = energy(plant)
-  expect number(report, "heater_mj") > 0
-  expect ["start", "sunshine", "heater"].sum(name => number(report, "{name}_mj"))
-    == ["delivered", "spilled", "lost", "stored", "oil"].sum(name => number(report, "{name}_mj"))
+  expect joules(report, "heater") > 0
+  expect ["start", "sunshine", "heater"].sum(name => joules(report, name))
+    == ["delivered", "spilled", "lost", "stored", "oil"].sum(name => joules(report, name))
 }
 
 test "a span of loops is listed just as it is in the whole field" {

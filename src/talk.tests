@@ -1,5 +1,6 @@
 // Sends generated commands, and checks the rules on nothing but what a client can read.
 import ./plant { Plant }
+import ./readings { joules, number, numbers, reading }
 
 table Which | spelled: Str | start: Int | end: Int {
   all       | "all"        | 0          | 3
@@ -119,54 +120,42 @@ fn send(edit plant: Plant, request: Str) {
   }
 }
 
-// The numbers of one reading, without their decimal points.
-fn readings(line: Str, name: Str) -> List<Int> {
-  for word in line.words() {
-    values = word.strip_prefix("{name}=") else continue
-    return values.replace(".", "").split(',').map(value => value.to_int() else panic("a number"))
-  }
-
-  panic("{line} has no {name}")
-}
-
-fn joules(energy: Str, name: Str) -> Int { readings(energy, "{name}_mj")[0] }
-
 fn gain(before: Str, after: Str, name: Str) -> Int { joules(after, name) - joules(before, name) }
 
 fn expect_safe_loops(plant: Plant) {
   status = answer(plant, :status)
   var total_flow = 0
   for line in answer(plant, :loops(:all)).lines()[1..] {
-    flow = readings(line, "flow_kgs")[0]
+    flow = number(line, "flow_kgs")
     total_flow += flow
-    expect flow <= 120 * readings(line, "valve")[0]
-    expect readings(line, "oil_c").all(tenths => 600 <= tenths <= 3_950)
-    if flow < 2_000 or readings(status, "wind_ms")[0] >= 14 {
-      expect readings(line, "focus") == [0, 0, 0, 0]
+    expect flow <= 120 * number(line, "valve")
+    expect numbers(line, "oil_c").all(tenths => 600 <= tenths <= 3_950)
+    if flow < 2_000 or number(status, "wind_ms") >= 14 {
+      expect numbers(line, "focus") == [0, 0, 0, 0]
     }
   }
 
-  expect readings(status, "flow_kgs") == [total_flow]
-  expect total_flow <= 330 * readings(status, "pump")[0]
-  expect readings(status, "hot_salt_kg")[0] + readings(status, "cold_salt_kg")[0] == 540_000_000
+  expect number(status, "flow_kgs") == total_flow
+  expect total_flow <= 330 * number(status, "pump")
+  expect number(status, "hot_salt_kg") + number(status, "cold_salt_kg") == 540_000_000
 }
 
 fn expect_as_logged(plant: Plant, log: Logbook) {
   status = answer(plant, :status)
-  expect ["time_s", "wind_ms", "pump", "demand_kw", "floor"].map(name => readings(status, name)[0])
+  expect ["time_s", "wind_ms", "pump", "demand_kw", "floor"].map(name => number(status, name))
     == [log.seconds, log.winds[log.winds.size - 1], log.pump, log.demand, log.floor]
   expect status.contains(" high_wind=yes ") == log.is_windy()
 
   for i, line in answer(plant, :loops(:all)).lines()[1..] {
-    expect readings(line, "valve") == [log.valves[i]]
-    expect readings(line, "order") == [log.orders[i]; 4]
-    for at, shown in readings(line, "sun_wm2") { expect log.allows(i, at, shown) }
+    expect number(line, "valve") == log.valves[i]
+    expect numbers(line, "order") == [log.orders[i]; 4]
+    for at, shown in numbers(line, "sun_wm2") { expect log.allows(i, at, shown) }
 
-    reasons = (line.cut_last('=').1 else panic("a reason")).split(',').list()
-    for at, focus in readings(line, "focus") {
+    reasons = reading(line, "why").split(',').map(reason => copy reason)
+    for at, focus in numbers(line, "focus") {
       if log.is_windy() {
         expect (focus, reasons[at]) == (0, "wind")
-      } else if readings(line, "flow_kgs")[0] < 2_000 {
+      } else if number(line, "flow_kgs") < 2_000 {
         expect (focus, reasons[at]) == (0, "flow")
       } else {
         expect focus <= log.orders[i]
@@ -178,8 +167,8 @@ fn expect_as_logged(plant: Plant, log: Logbook) {
 
 fn expect_sunniest_served(plant: Plant, log: Logbook) {
   lines = answer(plant, :loops(:all)).lines()[1..]
-  flows = lines.map(line => readings(line, "flow_kgs")[0])
-  usable = lines.map(line => watts(readings(line, "sun_wm2"), readings(line, "order")))
+  flows = lines.map(line => number(line, "flow_kgs"))
+  usable = lines.map(line => watts(numbers(line, "sun_wm2"), numbers(line, "order")))
   open = [0, 1, 2].filter(i => 120 * log.valves[i] >= 2_000)
   working = open.filter(i => usable[i] > 0)
 
@@ -203,7 +192,7 @@ fn expect_aimed_as_shown(plant: Plant, log: Logbook) {
   later.tick()
   (before, after) = (answer(plant, :energy), answer(later, :energy))
   expect gain(before, after, "sunshine") - gain(before, after, "spilled")
-    == lines.sum(line => watts(readings(line, "sun_wm2"), readings(line, "focus")))
+    == lines.sum(line => watts(numbers(line, "sun_wm2"), numbers(line, "focus")))
   expect gain(before, after, "delivered") + gain(before, after, "unmet") == 1_000 * log.demand
 }
 
