@@ -5,8 +5,8 @@ import ./readings { joules, number, numbers, reading }
 
 with scenarios
 
-fn with_server(scenario: fn()) {
-  scenarios.run(main, settings: ["--listen", "127.0.0.1:8090", "--loops", "3"], scenario)
+fn with_loops(count: Int, scenario: fn()) {
+  scenarios.run(main, settings: ["--listen", "127.0.0.1:8090", "--loops", "{count}"], scenario)
 }
 
 // Sends a request on the named connection, which stays open, and returns the reply.
@@ -14,20 +14,32 @@ fn send(connection: Str, request: Str) -> Text {
   write_bytes(connection, "{request}\n", 10s).bytes().utf8_lossy().trim_end()
 }
 
+// Sends steps, bookings and orders, which all have to be accepted. An order gets a bare OK.
+fn send_all(requests: [Str]) {
+  for request in requests {
+    reply = send("engineer", request)
+    match request.cut(' ').0.upper_ascii() {
+      "STEP" => expect reply.starts_with("OK time_s=")
+      "AT" => expect reply.starts_with("OK id=")
+      else => expect reply == "OK"
+    }
+  }
+}
+
 fn status(name: Str) -> Text { reading(send("poller", "STATUS"), name) }
 
-fn order(requests: [Str]) {
-  for request in requests { expect send("engineer", request) == "OK" }
-}
+fn statuses(names: [Str]) -> List<Text> { names.map(name => status(name)) }
 
 // One reading from each loop.
 fn loops(name: Str) -> List<Text> {
   send("poller", "LOOPS").lines()[1..].map(line => reading(line, name))
 }
 
+fn energy_joules(meter: Str) -> Int { joules(send("poller", "ENERGY"), meter) }
+
 test "sunshine and orders go to all loops, a span, one loop or one mirror" {
-  with_server(() => {
-    order(["SUN all 900", "SUN 2-3 500", "SUN 3.2 0", "STOW 1", "TRACK 1-2.4 30", "TRACK 1.1"])
+  with_loops(3, () => {
+    send_all(["SUN all 900", "SUN 2-3 500", "SUN 3.2 0", "STOW 1", "TRACK 1-2.4 30", "TRACK 1.1"])
     expect loops("sun_wm2") == ["900,900,900,900", "500,500,500,500", "500,0,500,500"]
     expect loops("focus") == ["100,0,0,30", "100,100,100,30", "100,100,100,100"]
     expect send("a", "LOOPS 3")
@@ -36,23 +48,23 @@ test "sunshine and orders go to all loops, a span, one loop or one mirror" {
 }
 
 test "high wind stows every mirror at once, and orders wait until it drops" {
-  with_server(() => {
-    order(["SUN all 900", "WIND 14", "TRACK all", "TRACK 2 50"])
+  with_loops(3, () => {
+    send_all(["SUN all 900", "WIND 14", "TRACK all", "TRACK 2 50"])
     expect loops("focus") == ["0,0,0,0", "0,0,0,0", "0,0,0,0"]
     expect loops("why")[0] == "wind,wind,wind,wind"
 
-    order(["WIND 10"])
+    send_all(["WIND 10"])
     expect loops("focus") == ["100,100,100,100", "50,50,50,50", "100,100,100,100"]
   })
 }
 
 test "at 11 to 13 m/s, the loops show a falling wind as high and a rising one as not" {
-  with_server(() => {
+  with_loops(3, () => {
     speed = each(11, 12, 13)
-    order(["SUN all 900", "WIND {speed}"])
+    send_all(["SUN all 900", "WIND {speed}"])
     expect loops("focus").all(focus => focus == "100,100,100,100")
 
-    order(["WIND 14", "WIND {speed}"])
+    send_all(["WIND 14", "WIND {speed}"])
     expect loops("focus") == ["0,0,0,0", "0,0,0,0", "0,0,0,0"]
     expect loops("why").all(why => why == "wind,wind,wind,wind")
     expect loops("flow_kgs") == ["2.000", "2.000", "2.000"]
@@ -60,62 +72,60 @@ test "at 11 to 13 m/s, the loops show a falling wind as high and a rising one as
 }
 
 test "a loop that loses its flow turns its mirrors away at once" {
-  with_server(() => {
-    order(["SUN all 900", "VALVE 1 16", "VALVE 2 17"])
+  with_loops(3, () => {
+    send_all(["SUN all 900", "VALVE 1 16", "VALVE 2 17"])
     expect loops("flow_kgs")[..2] == ["1.920", "2.040"]
     expect loops("focus") == ["0,0,0,0", "100,100,100,100", "100,100,100,100"]
 
-    order(["PUMP 7"])
+    send_all(["PUMP 7"])
     expect loops("focus") == ["0,0,0,0", "100,100,100,100", "0,0,0,0"]
     expect loops("why")[2] == "flow,flow,flow,flow"
   })
 }
 
-fn energy_joules(name: Str) -> Int { joules(send("poller", "ENERGY"), name) }
-
 test "a sunny morning makes steam and stores the surplus, which carries on after sunset" {
-  with_server(() => {
-    order(["SUN all 1000", "DEMAND 3000"])
+  with_loops(3, () => {
+    send_all(["SUN all 1000", "DEMAND 3000"])
     expect send("a", "STEP 7200") == "OK time_s=7200"
-    expect ["steam_kw", "drain_kw", "spill_kw"].map(name => status(name)) == ["3000", "0", "0"]
+    expect statuses(["steam_kw", "drain_kw", "spill_kw"]) == ["3000", "0", "0"]
     expect status("outlet_c").starts_with("389.")
     expect energy_joules("sunshine") == 3 * 2_400_000 * 7_200
     expect energy_joules("stored") > 4 * energy_joules("reserve")
 
-    order(["SUN all 0"])
+    send_all(["SUN all 0"])
     expect send("a", "STEP 3600") == "OK time_s=10800"
-    expect ["steam_kw", "drain_kw", "charge_kw"].map(name => status(name)) == ["3000", "3000", "0"]
+    expect statuses(["steam_kw", "drain_kw", "charge_kw"]) == ["3000", "3000", "0"]
   })
 }
 
 test "a passing cloud upsets each loop in turn, and the flows follow it" {
-  with_server(() => {
-    order(["SUN all 1000", "DEMAND 6000"])
-    _ = send("a", "STEP 3600")
-    order(["CLOUD 60 1 100"])
-    _ = send("a", "STEP 125")
+  with_loops(3, () => {
+    send_all(["SUN all 1000", "DEMAND 6000"])
+    send_all(["STEP 3600"])
+    send_all(["CLOUD 60 1 100"])
+    send_all(["STEP 125"])
     expect loops("sun_wm2") == ["550,550,550,550", "850,850,850,850", "1000,1000,1000,1000"]
     expect loops("flow_kgs").map(flow => flow.cut('.').0) == ["5", "8", "10"]
     expect loops("oil_c")
       .all(temperatures => temperatures.cut_last(',').1?.starts_with("389.") else false)
 
-    order(["CLEAR"])
+    send_all(["CLEAR"])
     expect (status("clouds"), loops("sun_wm2")[0]) == ("0", "1000,1000,1000,1000")
   })
 }
 
 test "the 101st cloud is refused" {
-  with_server(() => {
+  with_loops(3, () => {
     expect send("a", "CLOUD 1 1 1\n".repeat(101)) == "OK\n".repeat(100) + "ERR overcast"
   })
 }
 
 test "each spill is reported under its reason" {
-  with_server(() => {
-    order(["SUN all 1000", "STOW 1.1", "VALVE 2 0"])
-    _ = send("a", "STEP 10")
-    order(["WIND 30"])
-    _ = send("a", "STEP 1")
+  with_loops(3, () => {
+    send_all(["SUN all 1000", "STOW 1.1", "VALVE 2 0"])
+    send_all(["STEP 10"])
+    send_all(["WIND 30"])
+    send_all(["STEP 1"])
     expect energy_joules("spilled_order") == 11 * 600_000
     expect energy_joules("spilled_flow") == 10 * 2_400_000
     expect energy_joules("spilled_wind") == 11 * 600_000
@@ -125,29 +135,29 @@ test "each spill is reported under its reason" {
 }
 
 test "with the pump stopped, there's no outlet temperature" {
-  with_server(() => {
-    order(["PUMP 0"])
+  with_loops(3, () => {
+    send_all(["PUMP 0"])
     expect (status("flow_kgs"), status("outlet_c")) == ("0.000", "none")
   })
 }
 
 test "time stands still until a pace is set, and stops again at a pace of 0" {
-  with_server(() => {
+  with_loops(3, () => {
     wait(5s)
     expect status("time_s") == "0"
 
-    order(["PACE {each(1, 3_600)}"])
+    send_all(["PACE {each(1, 3_600)}"])
     pace = number(send("poller", "STATUS"), "pace")
     wait(3s)
-    order(["PACE 0"])
+    send_all(["PACE 0"])
     wait(5s)
     expect status("time_s") == "{3 * pace}"
   })
 }
 
 test "in whatever order a short step and the wind arrive, the second is all spilled or all kept" {
-  with_server(() => {
-    order(["SUN all 1000"])
+  with_loops(3, () => {
+    send_all(["SUN all 1000"])
     simulate(only: [], () => {
       _ = tasks.map(["STEP 1", "WIND 20", "TRACK all"], request => send(request, request))
     })
@@ -158,7 +168,7 @@ test "in whatever order a short step and the wind arrive, the second is all spil
 }
 
 test "steps that are sent at once all count, and an order among them is kept" {
-  with_server(() => {
+  with_loops(3, () => {
     requests = ["STEP 2000", "STEP 1700", "WIND 20", "STEP 1"]
     replies = simulate(only: [], () => tasks.map(requests, request => send(request, request)))
     expect replies.all(reply => reply.starts_with("OK"))
@@ -167,7 +177,7 @@ test "steps that are sent at once all count, and an order among them is kept" {
 }
 
 test "the wind is high from 14 m/s until it has dropped to 10" {
-  with_server(() => {
+  with_loops(3, () => {
     for (speed, is_high) in [(13, "no"), (14, "yes"), (11, "yes"), (10, "no"), (13, "no")] {
       expect send("a", "WIND {speed}") == "OK"
       expect status("wind_ms") == "{speed}"
@@ -177,9 +187,9 @@ test "the wind is high from 14 m/s until it has dropped to 10" {
 }
 
 test "no order but WIND ends a high wind, and neither does time" {
-  with_server(() => {
+  with_loops(3, () => {
     speed = each(11, 13, 14)
-    order(["SUN all 900", "WIND 14", "WIND {speed}"])
+    send_all(["SUN all 900", "WIND 14", "WIND {speed}"])
     for request in [
       "CLOUD 50 1 10",
       "CLEAR",
@@ -201,7 +211,7 @@ test "no order but WIND ends a high wind, and neither does time" {
 }
 
 test "a refused request is told why, and changes nothing" {
-  with_server(() => {
+  with_loops(3, () => {
     before = (send("a", "STATUS"), send("a", "LOOPS"))
     for (request, refusal) in [
       ("STATUS now", "args"),
@@ -240,14 +250,14 @@ test "a refused request is told why, and changes nothing" {
 }
 
 test "case, spacing and blank lines don't matter" {
-  with_server(() => {
+  with_loops(3, () => {
     expect send("a", "\r\n  wind \t 7 \r") == "OK"
     expect status("wind_ms") == "7"
   })
 }
 
 test "a line that isn't a command closes the connection, and the lines after it aren't run" {
-  with_server(() => {
+  with_loops(3, () => {
     for (line, refusal) in [("HELLO", "unknown"), ("x".repeat(2_000)[..], "long")] {
       reply = write_bytes(refusal, "{line}\nWIND 20\n", 1s)
       expect reply.bytes() == "ERR {refusal}\n"
@@ -259,7 +269,7 @@ test "a line that isn't a command closes the connection, and the lines after it 
 }
 
 test "an argument that isn't UTF-8 is refused like any other, and the next order still runs" {
-  with_server(() => {
+  with_loops(3, () => {
     // This is a no-break space in Latin-1.
     reply = write_bytes("a", concat(["SUN all 900", [0xa0], "\nWIND 20\n"]), 1s)
     expect reply.bytes() == "ERR bad\nOK\n"
@@ -268,7 +278,7 @@ test "an argument that isn't UTF-8 is refused like any other, and the next order
 }
 
 test "a line may have 1,024 bytes, and no more" {
-  with_server(() => {
+  with_loops(3, () => {
     expect send("a", "WIND 7".pad_end(1_024)) == "OK"
     expect send("a", "WIND 8".pad_end(1_025)) == "ERR long"
     expect status("wind_ms") == "7"
@@ -276,7 +286,7 @@ test "a line may have 1,024 bytes, and no more" {
 }
 
 test "a client may be silent for 30 minutes, and is then disconnected" {
-  with_server(() => {
+  with_loops(3, () => {
     expect send("a", "CLEAR") == "OK"
     wait(29m, jumps: 10)
     expect not write_bytes("a", "", 1s).is_closed()
@@ -287,7 +297,7 @@ test "a client may be silent for 30 minutes, and is then disconnected" {
 }
 
 test "a line that's left unfinished for 30 seconds closes the connection, and isn't run" {
-  with_server(() => {
+  with_loops(3, () => {
     expect send("a", "WIND 20") == "OK"
     expect not write_bytes("a", "WIND 1", 29s).is_closed()
     expect write_bytes("a", "", 2s).is_closed()
@@ -302,7 +312,7 @@ test "the field has 8 loops by default" {
 }
 
 test "a shutdown doesn't wait for an idle client, or for the running plant" {
-  with_server(() => {
+  with_loops(3, () => {
     expect send("a", "PACE 60") == "OK"
     since = checkpoint()
     send_sigterm()
@@ -311,16 +321,8 @@ test "a shutdown doesn't wait for an idle client, or for the running plant" {
   })
 }
 
-fn with_two_loops(scenario: fn()) {
-  scenarios.run(main, settings: ["--listen", "127.0.0.1:8090", "--loops", "2"], scenario)
-}
-
-fn send_all(requests: [Str]) {
-  for request in requests { expect send("a", request).starts_with("OK") }
-}
-
 test "a high wind overrides timed tracking orders, until a timed wind of 10 m/s ends it" {
-  with_two_loops(() => {
+  with_loops(2, () => {
     send_all(["AT 10 WIND 20", "AT 20 TRACK all", "AT 30 WIND 12", "AT 40 WIND 10"])
     send_all(["AT 0 EVERY 10 LOOPS 1", "STEP 40"])
     log = send("a", "LOG").lines().map(line => copy line)
@@ -339,7 +341,7 @@ test "a high wind overrides timed tracking orders, until a timed wind of 10 m/s 
 }
 
 test "a refused booking is told why, uses no id, and leaves the connection open" {
-  with_two_loops(() => {
+  with_loops(2, () => {
     send_all(["STEP 100"])
     for (request, refusal) in [
       ("AT 200", "args"),
@@ -364,7 +366,7 @@ test "a refused booking is told why, uses no id, and leaves the connection open"
 }
 
 test "a booking outlives its connection, and a timed pace of 0 stops the pace but not a step" {
-  with_two_loops(() => {
+  with_loops(2, () => {
     expect send("leaver", "AT 1000 PACE 0\nPACE 600") == "OK id=1\nOK"
     scenarios.close("leaver")
     wait(5s)
@@ -375,7 +377,7 @@ test "a booking outlives its connection, and a timed pace of 0 stops the pace bu
 }
 
 test "the log is read 500 entries at a time, from the oldest that's kept" {
-  with_two_loops(() => {
+  with_loops(2, () => {
     send_all(["AT 1 EVERY 1 CLEAR", "STEP 20600"])
     page = List.filled_by(500, i => "entry={601 + i} at_s={601 + i} id=1 OK").join("\n")
     for request in ["LOG", "LOG 600", "LOG 601"] { expect send("a", request) == "OK 500\n{page}" }
@@ -387,7 +389,7 @@ test "the log is read 500 entries at a time, from the oldest that's kept" {
 }
 
 test "a booked hour is listed beforehand, and logged afterward" {
-  with_two_loops(() => {
+  with_loops(2, () => {
     expect send("a", "AT 3600 DEMAND 2000\nat 0  sun all 900\nAT 1800 EVERY 1800 STATUS")
       == "OK id=1\nOK id=2\nOK id=3"
     expect send("a", "PLAN") == """
@@ -409,7 +411,7 @@ test "a booked hour is listed beforehand, and logged afterward" {
 }
 
 test "the latest order wins, timed or not, and cancelling undoes nothing" {
-  with_two_loops(() => {
+  with_loops(2, () => {
     send_all(["STEP 100", "AT +50 PUMP 40", "AT 150 PUMP 70", "AT 120 EVERY 10 DEMAND 500"])
     send_all(["STEP 25", "DEMAND 900", "STEP 4"])
     expect status("demand_kw") == "900"
@@ -430,7 +432,7 @@ test "the latest order wins, timed or not, and cancelling undoes nothing" {
 }
 
 test "a repeating cloud that meets an overcast sky stays booked" {
-  with_two_loops(() => {
+  with_loops(2, () => {
     send_all(["AT 1 EVERY 1 CLOUD 10 1000 3600"])
     expect send("a", "STEP 101") == "OK time_s=101"
     expect send("a", "PLAN") == "OK 1\nid=1 next_s=102 every_s=1 CLOUD 10 1000 3600"
@@ -440,7 +442,7 @@ test "a repeating cloud that meets an overcast sky stays booked" {
 }
 
 test "a crowded plan is listed 500 at a time, and has room again after a cancel" {
-  with_two_loops(() => {
+  with_loops(2, () => {
     for _ in 0..10 { send_all(["AT 50 CLEAR\n".repeat(1_000)]) }
     expect send("a", "AT 50 CLEAR") == "ERR crowded"
 
@@ -454,14 +456,14 @@ test "a crowded plan is listed 500 at a time, and has room again after a cancel"
 }
 
 test "the plan shows a request as it was typed, and its time on the plant's clock" {
-  with_two_loops(() => {
+  with_loops(2, () => {
     send_all(["STEP 5", "at +1000000000 every 007 \t track  all.01   050 "])
     expect send("a", "PLAN") == "OK 1\nid=1 next_s=1000000005 every_s=7 TRACK ALL.01 050"
   })
 }
 
 test "an id of 0 is bad, one that isn't waiting is missing, and an empty plan may be cancelled" {
-  with_two_loops(() => {
+  with_loops(2, () => {
     send_all(["AT 0 CLEAR"])
     for (request, reply) in [
       ("PLAN 0", "ERR bad"),
@@ -480,7 +482,7 @@ test "an id of 0 is bad, one that isn't waiting is missing, and an empty plan ma
 }
 
 test "the floor starts at 10, and a faulty one is refused" {
-  with_two_loops(() => {
+  with_loops(2, () => {
     expect send("a", "STATUS").ends_with(" cold_salt_kg=324000.000 floor=10")
     expect send("a", "floor 40") == "OK"
     for request in ["FLOOR", "FLOOR 40 50"] { expect send("a", request) == "ERR args" }
@@ -491,16 +493,14 @@ test "the floor starts at 10, and a faulty one is refused" {
 }
 
 fn at_dusk(scenario: fn()) {
-  with_two_loops(() => {
+  with_loops(2, () => {
     send_all(["SUN all 900", "STEP 7200", "SUN all 0", "DEMAND 3000"])
     expect status("hot_salt_kg") == "196363.200"
     scenario()
   })
 }
 
-fn steam_drain_and_level() -> List<Text> {
-  ["steam_kw", "drain_kw", "hot_salt_kg"].map(name => status(name))
-}
+fn steam_drain_and_level() -> List<Text> { statuses(["steam_kw", "drain_kw", "hot_salt_kg"]) }
 
 test "the tanks make steam down to the floor, and carry on once it's lowered" {
   at_dusk(() => {
@@ -522,7 +522,7 @@ test "the tanks make steam down to the floor, and carry on once it's lowered" {
 }
 
 test "a floor above the level leaves charging and the oil's steam as they were" {
-  with_two_loops(() => {
+  with_loops(2, () => {
     send_all(["FLOOR 80", "SUN all 900", "DEMAND 3000", "STEP 3600"])
     expect send("a", "STATUS")
       .contains(" steam_kw=3000 charge_kw=1077 drain_kw=0 spill_kw=0 hot_salt_kg=62307.072 ")
@@ -534,7 +534,7 @@ test "a floor above the level leaves charging and the oil's steam as they were" 
 }
 
 test "freeze protection spends the salt below the floor" {
-  with_two_loops(() => {
+  with_loops(2, () => {
     send_all(["FLOOR 100", "STEP 86400"])
     expect ["stored", "protection", "heater"].map(name => energy_joules(name))
       == [3_342_176_000, 1_157_824_000, 0]
@@ -543,7 +543,7 @@ test "freeze protection spends the salt below the floor" {
 
 test "a booked floor lets the salt go from the next second" {
   at_dusk(() => {
-    order(["FLOOR 100"])
+    send_all(["FLOOR 100"])
     expect send("a", "AT 9000 floor 25\nAT 9000 EVERY 1 STATUS") == "OK id=1\nOK id=2"
     expect send("a", "AT 9000 FLOOR 101\nAT 9000 FLOOR") == "ERR bad\nERR args"
     expect send("a", "PLAN").starts_with("OK 2\nid=1 next_s=9000 every_s=0 FLOOR 25\n")
@@ -575,7 +575,7 @@ test "a floor under 10 is accepted and shown, but steam still stops at the reser
 }
 
 test "a floor that's lowered among racing steps is kept, and each second drains fully or not at all" {
-  with_two_loops(() => {
+  with_loops(2, () => {
     send_all(["FLOOR 100", "SUN all 900", "STEP 700", "PUMP 0", "DEMAND 3000"])
     requests = ["STEP 1", "FLOOR 10", "STEP 2"]
     replies = simulate(only: [], () => tasks.map(requests, request => send(request, request)))
@@ -587,12 +587,6 @@ test "a floor that's lowered among racing steps is kept, and each second drains 
     expect status("drain_kw") == "3000"
   })
 }
-
-fn with_loops(count: Int, scenario: fn()) {
-  scenarios.run(main, settings: ["--listen", "127.0.0.1:8090", "--loops", "{count}"], scenario)
-}
-
-fn statuses(names: [Str]) -> List<Text> { names.map(name => status(name)) }
 
 fn step_a_week() {
   for _ in 0..7 { send_all(["STEP 86400"]) }
@@ -671,7 +665,7 @@ test "wherever a client breaks off, just the lines with a newline count, and eac
   text = "WIND 3\r\nWIND 12\nWIND 20\n"
   sent = text[..each(1..=text.size)]
   whole_lines = sent.count("\n")
-  with_server(() => {
+  with_loops(3, () => {
     expect write_bytes("leaver", sent, 1s).bytes() == "OK\n".repeat(whole_lines)
     scenarios.close("leaver")
     wait(1s)
@@ -689,7 +683,9 @@ test "a lone cloud shades by whole percents, and many thin ones each pass their 
       (100, "CLOUD 1 100 1", 352, 381),
       (100, "CLOUD 1 100 10", 591, 620),
     ] {
-      send_all(["CLEAR", "{cloud}\n".repeat(count), "STEP 5"])
+      send_all(["CLEAR"])
+      send_all(List.filled(count, cloud))
+      send_all(["STEP 5"])
       expect status("clouds") == "{count}"
       for sun in numbers(send("poller", "LOOPS"), "sun_wm2") { expect low <= sun <= high }
     }
