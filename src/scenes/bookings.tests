@@ -1,6 +1,6 @@
 // How bookings are listed, carried out, logged and cancelled.
 import server/scenarios
-import ../main { send, send_all, status, with_loops }
+import ../main { send, send_all, status, statuses, with_loops }
 
 with scenarios
 
@@ -22,6 +22,19 @@ test "a booked hour is listed beforehand, and logged afterward" {
       entry=2 at_s=1800 id=3 OK time_s=1800 pace=0 wind_ms=0 high_wind=no clouds=0 pump=100 flow_kgs=18.688 outlet_c=395.0 demand_kw=0 steam_kw=0 charge_kw=3000 drain_kw=0 spill_kw=1047 hot_salt_kg=67108.800 cold_salt_kg=292891.200 floor=10
       entry=3 at_s=3600 id=1 OK
       entry=4 at_s=3600 id=3 OK time_s=3600 pace=0 wind_ms=0 high_wind=no clouds=0 pump=100 flow_kgs=18.688 outlet_c=395.0 demand_kw=2000 steam_kw=0 charge_kw=3000 drain_kw=0 spill_kw=1047 hot_salt_kg=110193.600 cold_salt_kg=249806.400 floor=10
+      """
+  })
+}
+
+test "a whole booked day is carried out in one step" {
+  with_loops(3, () => {
+    send_all(["AT 0 SUN all 900", "AT 1800 EVERY 1800 STATUS", "AT 3600 DEMAND 2000"])
+    send_all(["AT 86400 PACE 0", "STEP 86400"])
+    expect send("a", "PLAN") == "OK 1\nid=2 next_s=88200 every_s=1800 STATUS"
+    expect send("a", "LOG 50") == """
+      OK 2
+      entry=50 at_s=86400 id=2 OK time_s=86400 pace=0 wind_ms=0 high_wind=no clouds=0 pump=100 flow_kgs=27.804 outlet_c=395.0 demand_kw=2000 steam_kw=2000 charge_kw=12 drain_kw=0 spill_kw=3985 hot_salt_kg=539999.904 cold_salt_kg=0.096 floor=10
+      entry=51 at_s=86400 id=4 OK
       """
   })
 }
@@ -65,6 +78,18 @@ test "the latest order wins, timed or not, and cancelling undoes nothing" {
       entry=3 at_s=150 id=1 OK
       entry=4 at_s=150 id=2 OK
       """
+  })
+}
+
+test "cancelling everything disturbs nothing else" {
+  with_loops(2, () => {
+    send_all(["FLOOR 40", "DEMAND 700", "AT 0 LOOPS 2", "AT 9 WIND 20", "CANCEL all", "STEP 10"])
+    expect statuses(["wind_ms", "demand_kw", "floor"]) == ["0", "700", "40"]
+    expect send("a", "LOG") == """
+      OK 1
+      entry=1 at_s=0 id=1 loop=2 valve=100 flow_kgs=2.000 oil_c=200.0,200.0,200.0,200.0 sun_wm2=0,0,0,0 order=100,100,100,100 focus=100,100,100,100 why=order,order,order,order
+      """
+    expect send("a", "AT +0 CLEAR") == "OK id=3"
   })
 }
 

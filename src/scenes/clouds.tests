@@ -39,3 +39,10 @@ test "a lone cloud shades by whole percents, and many thin ones each pass their 
     }
   })
 }
+
+test "the clouds' shade is rounded down once" {
+  with_loops(1, () => {
+    send_all(["SUN all 1400", "CLOUD 90 100 1", "CLOUD 90 100 1", "CLOUD 90 100 1", "STEP 5"])
+    expect loops("sun_wm2") == ["14,14,14,14"]
+  })
+}

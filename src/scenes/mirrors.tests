@@ -1,6 +1,6 @@
 // What the mirrors do with their sunshine and orders, and what they spill.
 import server/scenarios
-import ../main { energy_joules, loops, send, send_all, status, with_loops }
+import ../main { energy_joules, loops, send, send_all, status, statuses, with_loops }
 
 with scenarios
 
@@ -37,5 +37,16 @@ test "each spill is reported under its reason" {
     expect energy_joules("spilled_wind") == 11 * 600_000
     expect energy_joules("spilled_heat") == 0
     expect status("spill_kw") == "7200"
+  })
+}
+
+test "a loop's flow goes by its total sunshine, so a lone sunny mirror has to turn away" {
+  with_loops(2, () => {
+    send_all(["SUN all.1 1000", "STEP 14400"])
+    expect statuses(["charge_kw", "drain_kw", "spill_kw"]) == ["0", "0", "900"]
+
+    first = send("a", "LOOPS 1")
+    expect first.contains(" flow_kgs=2.076 oil_c=394.9,387.1,379.5,372.3 ")
+    expect first.ends_with(" focus=25,100,100,100 why=heat,order,order,order")
   })
 }

@@ -62,3 +62,13 @@ test "a little more pump goes to the sunny loops and not a dark one, and so give
     expect loops("flow_kgs").join(" ") == "{sunny} 0.000 0.000 0.000 0.000 0.000"
   })
 }
+
+test "a loop that a cloud darkens completely is idle, and one that gets a little light is working" {
+  with_loops(2, () => {
+    send_all(["SUN all 900", "PUMP 15", "CLOUD 100 1 1", "STEP 1"])
+    expect (loops("sun_wm2")[0], loops("flow_kgs")) == ("0,0,0,0", ["0.000", "3.300"])
+
+    send_all(["CLEAR", "CLOUD 99 1 1", "STEP 1"])
+    expect (loops("sun_wm2")[0], loops("flow_kgs")) == ("9,9,9,9", ["0.558", "2.742"])
+  })
+}

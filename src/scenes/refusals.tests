@@ -43,6 +43,19 @@ test "a refused request is told why, and changes nothing" {
   })
 }
 
+test "a bad number is refused ahead of a missing loop" {
+  with_loops(2, () => {
+    for request in ["SUN 3 1401", "STOW 3.5", "VALVE 3 101", "AT 5 SUN 3 1401"] {
+      expect send("a", request) == "ERR bad"
+    }
+
+    for request in ["SUN 3 900", "AT 5 SUN 3 900"] { expect send("a", request) == "ERR missing" }
+    for command in ["PLAN", "LOG", "CANCEL"] {
+      expect send("a", "{command} 9223372036854775808") == "ERR bad"
+    }
+  })
+}
+
 test "an argument that isn't UTF-8 is refused like any other, and the next order still runs" {
   with_loops(3, () => {
     // This is a no-break space in Latin-1.

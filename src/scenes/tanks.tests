@@ -48,6 +48,17 @@ test "one hot loop keeps the reserve of 30 loops full" {
   })
 }
 
+test "shutting the other valves lets a lone sunny loop get hot" {
+  with_loops(100, () => {
+    send_all(["SUN 1 900", "STEP 86400"])
+    expect send("a", "LOOPS 1").contains(" oil_c=203.1,261.4,318.9,375.2 ")
+    expect status("charge_kw") == "0"
+
+    send_all(["VALVE 2-100 0", "STEP 3600"])
+    expect statuses(["outlet_c", "charge_kw"]) == ["389.6", "2038"]
+  })
+}
+
 test "the floor starts at 10, and a faulty one is refused" {
   with_loops(2, () => {
     expect send("a", "STATUS").ends_with(" cold_salt_kg=324000.000 floor=10")
