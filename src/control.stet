@@ -5,11 +5,12 @@ import ./protocol { Bookable, Order, Poll }
 import ./report
 import ./sky { TooManyClouds }
 
-// All that the engineers set, apart from the clouds, which drift.
-pub type Setting = wind | demand | floor | pace | pump | loops
+// Orders, by what they set. Those for clouds are left out, since clouds drift by themselves.
+pub type OrderKind = wind | demand | floor | pace | pump | loops
 
-pub spec fn agree_on(setting: Setting, a: Plant, b: Plant) -> Bool {
-  match setting {
+// Whether all that this kind of order sets is the same in both plants.
+pub spec fn agree_on(kind: OrderKind, a: Plant, b: Plant) -> Bool {
+  match kind {
     :wind => a.wind == b.wind
     :demand => a.demand == b.demand
     :floor => a.floor == b.floor
@@ -19,8 +20,8 @@ pub spec fn agree_on(setting: Setting, a: Plant, b: Plant) -> Bool {
   }
 }
 
-pub spec fn sets(request: Bookable, setting: Setting) -> Bool {
-  match setting {
+pub spec fn is_of_kind(request: Bookable, kind: OrderKind) -> Bool {
+  match kind {
     :wind => request is :order(:wind(_))
     :demand => request is :order(:demand(_))
     :floor => request is :order(:floor(_))
@@ -34,8 +35,8 @@ pub spec fn sets(request: Bookable, setting: Setting) -> Bool {
 pub fn perform(edit plant: Plant, request: Bookable) -> Text {
   claim before obey(_, order) { request == :order(order) }
   claim if request is :order(_) { obey.calls.size == 1 } else { identical(plant, old plant) }
-  claim every setting: Setting {
-    agree_on(setting, plant, old plant) or sets(request, setting)
+  claim every kind: OrderKind {
+    agree_on(kind, plant, old plant) or is_of_kind(request, kind)
   }
 
   match request {

@@ -108,19 +108,19 @@ pub fn Field.shade(edit self, sky: Sky) {
 }
 
 // Each loop's flow for the coming second.
-pub fn Field.flows(self, is_windy: Bool) -> List<Flow> {
+pub fn Field.flows(self, is_wind_high: Bool) -> List<Flow> {
   claim result.size == @loops.size
 
   // **Flow.** No loop gets more than its valve passes. Together they get all that they want, or
   // else all that the pump gives.
   claim every i, each in @loops { result[i] <= 120 * each.valve }
-  claim every i, each in @loops { result[i] <= each.wanted_flow(is_windy) }
+  claim every i, each in @loops { result[i] <= each.wanted_flow(is_wind_high) }
   claim result.sum()
-    == min(110 * @pump * @loops.size, @loops.map(each => each.wanted_flow(is_windy)).sum())
+    == min(110 * @pump * @loops.size, @loops.map(each => each.wanted_flow(is_wind_high)).sum())
 
   // No idle loop gets flow while a working one has less than it wants.
   claim every i, short in @loops {
-    if short.is_working() and result[i] < short.wanted_flow(is_windy) {
+    if short.is_working() and result[i] < short.wanted_flow(is_wind_high) {
       every j, other in @loops { other.is_working() or result[j] == 0 }
     }
   }
@@ -146,7 +146,7 @@ pub fn Field.flows(self, is_windy: Bool) -> List<Flow> {
   }
 
   supply = pump_flow_per_loop / 100 * @pump * @loops.size
-  wants = @loops.map(each => each.wanted_flow(is_windy))
+  wants = @loops.map(each => each.wanted_flow(is_wind_high))
   pump.divide(supply, wants, sunshine: @loops.map(each => each.usable_sunshine()))
 }
 
@@ -183,21 +183,21 @@ pub fn Field.mixed_outlet(self, flows: [Flow]) -> Heat? {
 }
 
 // Gives every loop one second of sunshine.
-pub fn Field.collect(edit self, flows: [Flow], is_windy: Bool, edit tally: Meters) {
+pub fn Field.collect(edit self, flows: [Flow], is_wind_high: Bool, edit tally: Meters) {
   require flows.size == @loops.size
   claim @loops.size == old @loops.size
   claim @heat() - old @heat() == tally.absorbed() - old tally.absorbed()
   claim every i in 0..flows.size {
-    if is_windy or flows[i] < 2_000 { @loops[i].pipe.heat() == (old @loops)[i].pipe.heat() }
+    if is_wind_high or flows[i] < 2_000 { @loops[i].pipe.heat() == (old @loops)[i].pipe.heat() }
   }
 
   // Each loop's oil gets just the sunshine that its mirrors were aimed for.
   claim every i, before in old @loops {
     @loops[i].pipe.heat()
-      == before.pipe.heat() + before.aimed_power(mirror_count, flows[i], is_windy)
+      == before.pipe.heat() + before.aimed_power(mirror_count, flows[i], is_wind_high)
   }
 
-  for i in 0..flows.size { @loops[i].collect(flows[i], is_windy, edit tally) }
+  for i in 0..flows.size { @loops[i].collect(flows[i], is_wind_high, edit tally) }
 }
 
 spec fn outflow_of_first(count: Int, loops: [HeatLoop], flows: [Flow]) -> Int {

@@ -1,8 +1,8 @@
-import ./heat_loop { Setting }
+import ./heat_loop { MirrorSetting }
 
 fn field_in(sunshines: [Int]) -> Field {
   var field = Field.new(sunshines.size)
-  for i, sunshine in sunshines { field.loops[i].settings = [Setting { sunshine }; 4] }
+  for i, sunshine in sunshines { field.loops[i].settings = [MirrorSetting { sunshine }; 4] }
   field
 }
 
@@ -107,7 +107,7 @@ data DrawnLoop { sun: Sun, valve: Valve, is_stowed: Bool, pipe: pipe.Pipe }
 
 fn field_of(drawn: [DrawnLoop; 5], available: Percent) -> Field {
   loops = drawn.map(each => HeatLoop {
-    settings: [Setting {
+    settings: [MirrorSetting {
       sunshine: each.sun.sunshine,
       order: if each.is_stowed { 0 } else { 100 },
     }; 4],
@@ -124,19 +124,19 @@ fn DrawnLoop.is_working(self) -> Bool {
 
 test "whatever the oil and the wind, the sunniest working loops are served, lowest number first" (
   drawn: [DrawnLoop; 5],
-  is_windy: Bool,
+  is_wind_high: Bool,
 ) {
   queue =
     [0, 1, 2, 3, 4].filter(i => drawn[i].is_working()).sorted_by(i => (-drawn[i].sun.sunshine, i))
   for available in 0..=100 {
-    flows = field_of(drawn, available).flows(is_windy)
+    flows = field_of(drawn, available).flows(is_wind_high)
     expect queue.filter(i => flows[i] >= 2_000) == queue.first_items(550 * available / 2_000)
   }
 }
 
 test "working loops get just what they would if the idle ones were shut" (
   drawn: [DrawnLoop; 5],
-  is_windy: Bool,
+  is_wind_high: Bool,
 ) {
   for available in 0..=100 {
     field = field_of(drawn, available)
@@ -145,7 +145,7 @@ test "working loops get just what they would if the idle ones were shut" (
       if not each.is_working() { alone.loops[i].valve = 0 }
     }
 
-    (flows, flows_alone) = (field.flows(is_windy), alone.flows(is_windy))
+    (flows, flows_alone) = (field.flows(is_wind_high), alone.flows(is_wind_high))
     for i, each in drawn {
       if each.is_working() { expect flows[i] == flows_alone[i] }
     }

@@ -10,7 +10,7 @@ import ./units { Percent }
 const all_positions: [Position; mirror_count] = [0, 1, 2, 3]
 
 // What the engineers have set for one mirror.
-pub data Setting { sunshine: Sunshine = 0, order: Percent = 100 }
+pub data MirrorSetting { sunshine: Sunshine = 0, order: Percent = 100 }
 
 // A change that the engineers can make to a loop. With no position, it's for all four mirrors.
 pub type Adjustment =
@@ -19,14 +19,14 @@ pub type Adjustment =
   | valve(Percent)
 
 pub data HeatLoop {
-  settings: [Setting; mirror_count],
+  settings: [MirrorSetting; mirror_count],
   valve: Percent = 100,     // The most that may pass, as a part of a loop's largest flow.
   daylight: Percent = 100,  // How much of the sunshine the clouds let through.
   pipe: Pipe,
 }
 
 pub fn HeatLoop.new() -> HeatLoop {
-  HeatLoop { settings: [Setting {}; mirror_count], pipe: Pipe.new() }
+  HeatLoop { settings: [MirrorSetting {}; mirror_count], pipe: Pipe.new() }
 }
 
 // Whether this is `before` with the adjustment made, and nothing else changed.
@@ -36,11 +36,11 @@ pub spec fn HeatLoop.is_adjusted(self, before: HeatLoop, adjustment: Adjustment)
     and @valve == (if adjustment is :valve(opening) { opening } else { before.valve })
     and every i in 0..mirror_count {
       @settings[i] == match adjustment {
-        :sunshine(at, sunshine) if at is none or at == i => Setting {
+        :sunshine(at, sunshine) if at is none or at == i => MirrorSetting {
           ..before.settings[i],
           sunshine,
         }
-        :order(at, order) if at is none or at == i => Setting { ..before.settings[i], order }
+        :order(at, order) if at is none or at == i => MirrorSetting { ..before.settings[i], order }
         else => before.settings[i]
       }
     }
@@ -83,11 +83,11 @@ pub spec fn HeatLoop.is_working(self) -> Bool { 120 * @valve >= 2_000 and @usabl
 
 // The flow that would bring the oil to its target in this sunshine, as far as the valve allows.
 // Even a dark loop wants the safe flow, so that its mirrors are ready when the sun comes out.
-pub fn HeatLoop.wanted_flow(self, is_windy: Bool) -> Flow {
+pub fn HeatLoop.wanted_flow(self, is_wind_high: Bool) -> Flow {
   claim result <= 120 * @valve
   claim result >= min(120 * @valve, 2_000)
 
-  power = if is_windy { 0 } else { @usable_sunshine() }
+  power = if is_wind_high { 0 } else { @usable_sunshine() }
 
   // Oil that returns hot has found no use for its heat, and more flow wouldn't find one.
   inlet = min(@pipe.inlet(), oil.return_heat)
@@ -96,10 +96,10 @@ pub fn HeatLoop.wanted_flow(self, is_windy: Bool) -> Flow {
 }
 
 // An aim is worked out whenever it's needed and never stored, so it can't be out of date.
-pub fn HeatLoop.aim(self, at: Position, flow: Flow, is_windy: Bool) -> Aim {
-  claim if is_windy or flow < 2_000 { result.focus == 0 }
+pub fn HeatLoop.aim(self, at: Position, flow: Flow, is_wind_high: Bool) -> Aim {
+  claim if is_wind_high or flow < 2_000 { result.focus == 0 }
   claim result.focus <= @settings[at].order
-  claim if not is_windy and flow >= 2_000 and result.focus < @settings[at].order {
+  claim if not is_wind_high and flow >= 2_000 and result.focus < @settings[at].order {
     mirror.cell_gain(@sunshine(at), result.focus + 1) > @pipe.headroom(at)
   }
 
@@ -107,32 +107,33 @@ pub fn HeatLoop.aim(self, at: Position, flow: Flow, is_windy: Bool) -> Aim {
     sunshine: @sunshine(at),
     order: @settings[at].order,
     flow,
-    is_windy,
+    is_wind_high,
     headroom: @pipe.headroom(at),
   })
 }
 
 // The watts that the first few mirrors give the oil, if they're aimed as a poll would show.
-pub spec fn HeatLoop.aimed_power(self, mirrors: Int, flow: Flow, is_windy: Bool) -> Int {
+pub spec fn HeatLoop.aimed_power(self, mirrors: Int, flow: Flow, is_wind_high: Bool) -> Int {
   if mirrors <= 0 or mirrors > mirror_count { return 0 }
   at = mirrors - 1
-  @aimed_power(at, flow, is_windy) + mirror.power(@sunshine(at), @aim(at, flow, is_windy).focus)
+  @aimed_power(at, flow, is_wind_high)
+    + mirror.power(@sunshine(at), @aim(at, flow, is_wind_high).focus)
 }
 
 // Aims each mirror, and gives the oil one second of its sunshine.
-pub fn HeatLoop.collect(edit self, flow: Flow, is_windy: Bool, edit tally: Meters) {
-  claim if is_windy or flow < 2_000 { @pipe.heat() == old @pipe.heat() }
+pub fn HeatLoop.collect(edit self, flow: Flow, is_wind_high: Bool, edit tally: Meters) {
+  claim if is_wind_high or flow < 2_000 { @pipe.heat() == old @pipe.heat() }
   claim @pipe.heat() - old @pipe.heat() == tally.absorbed() - old tally.absorbed()
-  claim @pipe.heat() == old @pipe.heat() + (old self).aimed_power(mirror_count, flow, is_windy)
+  claim @pipe.heat() == old @pipe.heat() + (old self).aimed_power(mirror_count, flow, is_wind_high)
 
   for at in 0..mirror_count {
-    invariant @pipe.heat() == old @pipe.heat() + (old self).aimed_power(at, flow, is_windy)
+    invariant @pipe.heat() == old @pipe.heat() + (old self).aimed_power(at, flow, is_wind_high)
     invariant every i in pipe.cells_per_mirror * at..@pipe.cells.size {
       @pipe.cells[i] == (old @pipe).cells[i]
     }
 
     sunshine = @sunshine(at)
-    aim = @aim(at, flow, is_windy)
+    aim = @aim(at, flow, is_wind_high)
     @pipe.absorb(at, mirror.cell_gain(sunshine, aim.focus))
 
     // The order is blamed for what it alone would spill, and the aim's reason for the rest.

@@ -1,16 +1,16 @@
 import ./meters { Spills }
 
 fn loop_in(sunshine: Sunshine, order: Percent = 100) -> HeatLoop {
-  HeatLoop { ..HeatLoop.new(), settings: [Setting { sunshine, order }; mirror_count] }
+  HeatLoop { ..HeatLoop.new(), settings: [MirrorSetting { sunshine, order }; mirror_count] }
 }
 
 // Runs a loop by itself for an hour, with its oil returning at 300 °C, and meters the last second.
-fn HeatLoop.settle(edit self, is_windy: Bool = false) -> Meters {
+fn HeatLoop.settle(edit self, is_wind_high: Bool = false) -> Meters {
   var last = Meters {}
   for _ in 0..3_600 {
     last = Meters {}
-    flow = @wanted_flow(is_windy)
-    @collect(flow, is_windy, edit last)
+    flow = @wanted_flow(is_wind_high)
+    @collect(flow, is_wind_high, edit last)
     _ = @pipe.circulate(flow, oil.return_joules_per_gram * flow)
   }
 
@@ -40,7 +40,7 @@ test "behind a half-shut valve, the mirrors nearest the outlet turn away" {
 
 test "a spill is put down to the order first, and then to what overrode it" {
   var windy = loop_in(1_000, 75), starved = HeatLoop { ..loop_in(1_000, 75), valve: 16 }
-  expect windy.settle(is_windy: true).spills == Spills { order: 600_000, wind: 1_800_000 }
+  expect windy.settle(is_wind_high: true).spills == Spills { order: 600_000, wind: 1_800_000 }
   expect starved.settle().spills == Spills { order: 600_000, flow: 1_800_000 }
 }
 

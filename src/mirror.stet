@@ -16,7 +16,7 @@ pub data Conditions {
   sunshine: Sunshine,
   order: Percent,  // The most that the engineers allow.
   flow: Flow,
-  is_windy: Bool,
+  is_wind_high: Bool,
   headroom: Size,  // The joules that each cell under the mirror can still take.
 }
 
@@ -27,19 +27,19 @@ pub data Aim { focus: Percent, reason: Reason }
 
 pub fn aim(conditions: Conditions) -> Aim {
   // **Wind** overrides every order, and no mirror focuses on a loop with under 2 kg/s of **flow**.
-  claim if conditions.is_windy or conditions.flow < 2_000 { result.focus == 0 }
+  claim if conditions.is_wind_high or conditions.flow < 2_000 { result.focus == 0 }
   claim result.focus <= conditions.order
   claim cell_gain(conditions.sunshine, result.focus) <= conditions.headroom
 
   // Otherwise it turns away only as far as it has to.
-  claim if not conditions.is_windy
+  claim if not conditions.is_wind_high
       and conditions.flow >= 2_000
       and result.focus < conditions.order {
     cell_gain(conditions.sunshine, result.focus + 1) > conditions.headroom
   }
 
-  Conditions { sunshine, order, flow, is_windy, headroom } = conditions
-  if is_windy { return Aim { focus: 0, reason: :wind } }
+  Conditions { sunshine, order, flow, is_wind_high, headroom } = conditions
+  if is_wind_high { return Aim { focus: 0, reason: :wind } }
   if flow < oil.safe_flow { return Aim { focus: 0, reason: :flow } }
   if cell_gain(sunshine, order) <= headroom { return Aim { focus: order, reason: :order } }
 

@@ -2,7 +2,7 @@ const fair = Conditions {
   sunshine: 1_000,
   order: 100,
   flow: 10_000,
-  is_windy: false,
+  is_wind_high: false,
   headroom: 1_000_000,
 }
 
@@ -15,7 +15,7 @@ test "a mirror follows its order when nothing is in the way" {
 }
 
 test "wind comes first, then flow" {
-  expect aim(Conditions { ..fair, is_windy: true, flow: 0 }) == Aim { focus: 0, reason: :wind }
+  expect aim(Conditions { ..fair, is_wind_high: true, flow: 0 }) == Aim { focus: 0, reason: :wind }
   expect aim(Conditions { ..fair, flow: 1_999, headroom: 0 }) == Aim { focus: 0, reason: :flow }
   expect aim(Conditions { ..fair, flow: 2_000 }).focus == 100
 }

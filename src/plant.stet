@@ -85,8 +85,8 @@ pub fn Plant.tick(edit self) {
   // **Flow.** The mirrors are aimed once, just as polls showed, and for the same flows that then
   // move the oil.
   claim Field.collect.calls.size == 1 and Field.circulate.calls.size == 1
-  claim before Field.collect(loops, given, is_windy, _) {
-    loops == old @field and given == (old self).flows() and is_windy == old @wind.is_high
+  claim before Field.collect(loops, given, is_wind_high, _) {
+    loops == old @field and given == (old self).flows() and is_wind_high == old @wind.is_high
   }
 
   claim before Field.circulate(_, given, _, _) { given == (old self).flows() }

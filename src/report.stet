@@ -62,8 +62,8 @@ pub fn energy(plant: Plant) -> Text {
 pub fn loops(plant: Plant, selection: Selection) -> Text {
   // **Wind** and **flow.** Each aim that's shown is worked out as the next second's will be: from
   // whether the wind is high, which its speed alone doesn't say, and from that loop's own flow.
-  claim before HeatLoop.aim(shown, _, flow, is_windy) {
-    is_windy == plant.wind.is_high
+  claim before HeatLoop.aim(shown, _, flow, is_wind_high) {
+    is_wind_high == plant.wind.is_high
       and any i, each in plant.field.loops { shown == each and flow == plant.flows()[i] }
   }
 
@@ -77,7 +77,7 @@ pub fn loops(plant: Plant, selection: Selection) -> Text {
   reply
 }
 
-fn one_loop(shown: HeatLoop, flow: Flow, is_windy: Bool) -> Text {
+fn one_loop(shown: HeatLoop, flow: Flow, is_wind_high: Bool) -> Text {
   claim before HeatLoop.aim(aimed, _, given, _) { aimed == shown and given == flow }
 
   [
@@ -86,8 +86,8 @@ fn one_loop(shown: HeatLoop, flow: Flow, is_windy: Bool) -> Text {
     "oil_c={by_mirror(at => celsius(shown.pipe.leaving(at)))}",
     "sun_wm2={by_mirror(at => "{shown.sunshine(at)}")}",
     "order={by_mirror(at => "{shown.settings[at].order}")}",
-    "focus={by_mirror(at => "{shown.aim(at, flow, is_windy).focus}")}",
-    "why={by_mirror(at => "{shown.aim(at, flow, is_windy).reason.name}")}",
+    "focus={by_mirror(at => "{shown.aim(at, flow, is_wind_high).focus}")}",
+    "why={by_mirror(at => "{shown.aim(at, flow, is_wind_high).reason.name}")}",
   ].join(" ")
 }
 

@@ -2,7 +2,7 @@
 must only panic explicitly
 
 import shared_state { Visitor }
-import ./control { Setting, agree_on, sets }
+import ./control { OrderKind, agree_on, is_of_kind }
 import ./event_log { Entry, EventLog }
 import ./plan { Booking, Id, Plan }
 import ./plant { Plant }
@@ -33,11 +33,11 @@ pub spec fn Site.follows_from(self, before: Site) -> Bool {
 
 // Whether each setting is as it was, unless a booked order for that very setting has fallen due.
 spec fn only_due_orders_differ(now: Plant, before: Plant, booked: Plan) -> Bool {
-  every setting: Setting {
-    agree_on(setting, now, before) or any id: Id {
+  every kind: OrderKind {
+    agree_on(kind, now, before) or any id: Id {
       booked.waiting.get(id) is some(booking)
         and booking.next_time <= now.seconds
-        and sets(booking.request, setting)
+        and is_of_kind(booking.request, kind)
     }
   }
 }
@@ -179,9 +179,9 @@ fn carry_out(id: Id, edit plan: Plan, edit plant: Plant, edit log: EventLog) {
     and log.entries.get(log.last_number) is some(entry)
     and (entry.time, entry.id, entry.reply) == (plant.seconds, id, answered)
 
-  claim every setting: Setting {
-    agree_on(setting, plant, old plant)
-      or ((old plan).waiting.get(id) is some(booking) and sets(booking.request, setting))
+  claim every kind: OrderKind {
+    agree_on(kind, plant, old plant)
+      or ((old plan).waiting.get(id) is some(booking) and is_of_kind(booking.request, kind))
   }
 
   reply = control.perform(edit plant, plan.advance(id))

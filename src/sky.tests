@@ -1,4 +1,4 @@
-import ./heat_loop { HeatLoop, Setting }
+import ./heat_loop { HeatLoop, MirrorSetting }
 
 // The daylight on four loops, some seconds after these clouds set out.
 fn daylight_after(seconds: Int, clouds: [Cloud]) -> List<Percent> {
@@ -53,7 +53,7 @@ test "however many clouds overlap, wholly or partly, a mirror is within 15 W/m²
 
     shaded = HeatLoop {
       ..HeatLoop.new(),
-      settings: [Setting { sunshine: 1_400 }; 4],
+      settings: [MirrorSetting { sunshine: 1_400 }; 4],
       daylight: sky.daylight(0),
     }
 

@@ -80,7 +80,7 @@ fn Logbook.note(edit self, action: Action) {
 }
 
 // The latest speed outside 11 to 13 m/s decides it.
-fn Logbook.is_windy(self) -> Bool {
+fn Logbook.is_wind_high(self) -> Bool {
   @winds.last_where(speed => speed is not 11..=13) is some(speed) and speed >= 14
 }
 
@@ -144,7 +144,7 @@ fn expect_as_logged(plant: Plant, log: Logbook) {
   status = answer(plant, :status)
   expect ["time_s", "wind_ms", "pump", "demand_kw", "floor"].map(name => number(status, name))
     == [log.seconds, log.winds[log.winds.size - 1], log.pump, log.demand, log.floor]
-  expect status.contains(" high_wind=yes ") == log.is_windy()
+  expect status.contains(" high_wind=yes ") == log.is_wind_high()
 
   for i, line in answer(plant, :loops(:all)).lines()[1..] {
     expect number(line, "valve") == log.valves[i]
@@ -153,7 +153,7 @@ fn expect_as_logged(plant: Plant, log: Logbook) {
 
     reasons = reading(line, "why").split(',').map(reason => copy reason)
     for at, focus in numbers(line, "focus") {
-      if log.is_windy() {
+      if log.is_wind_high() {
         expect (focus, reasons[at]) == (0, "wind")
       } else if number(line, "flow_kgs") < 2_000 {
         expect (focus, reasons[at]) == (0, "flow")
@@ -173,7 +173,7 @@ fn expect_sunniest_served(plant: Plant, log: Logbook) {
   working = open.filter(i => usable[i] > 0)
 
   // No report shows what a loop wants, so this alone is asked of the plant.
-  wants = plant.field.loops.map(each => each.wanted_flow(log.is_windy()))
+  wants = plant.field.loops.map(each => each.wanted_flow(log.is_wind_high()))
   left = max(330 * log.pump - working.sum(i => wants[i]), 0)
   expect [0, 1, 2].filter(i => not working.has(i)).sum(i => flows[i]) <= left
 
