@@ -1,5 +1,7 @@
-// Sends generated commands, and checks the rules on nothing but what a client can read.
+// Gives a plant generated orders and steps, and checks its reports against a logbook of them.
+import ./control { answer }
 import ./plant { Plant }
+import ./protocol
 import ./readings { joules, number, numbers, reading }
 
 table Which | spelled: Str | start: Int | end: Int {
@@ -47,7 +49,7 @@ fn request_for(action: Action) -> Text {
   }
 }
 
-// What an engineer who has read README.md would expect, having kept a log of the requests. It
+// What an engineer who has read README.md would expect, having noted down each request. It
 // shares no code with the plant, so that the reports aren't judged by their own word.
 data Logbook {
   sun: [[Int; 4]; 3] = [[0; 4]; 3],
@@ -140,60 +142,65 @@ fn expect_safe_loops(plant: Plant) {
   expect number(status, "hot_salt_kg") + number(status, "cold_salt_kg") == 540_000_000
 }
 
-fn expect_as_logged(plant: Plant, log: Logbook) {
+fn expect_as_logged(plant: Plant, logbook: Logbook) {
   status = answer(plant, :status)
-  expect ["time_s", "wind_ms", "pump", "demand_kw", "floor"].map(name => number(status, name))
-    == [log.seconds, log.winds[log.winds.size - 1], log.pump, log.demand, log.floor]
-  expect status.contains(" high_wind=yes ") == log.is_wind_high()
+  expect ["time_s", "wind_ms", "pump", "demand_kw", "floor"].map(name => number(status, name)) == [
+    logbook.seconds,
+    logbook.winds[logbook.winds.size - 1],
+    logbook.pump,
+    logbook.demand,
+    logbook.floor,
+  ]
+  expect status.contains(" high_wind=yes ") == logbook.is_wind_high()
 
   for i, line in answer(plant, :loops(:all)).lines()[1..] {
-    expect number(line, "valve") == log.valves[i]
-    expect numbers(line, "order") == [log.orders[i]; 4]
-    for at, shown in numbers(line, "sun_wm2") { expect log.allows(i, at, shown) }
+    expect number(line, "valve") == logbook.valves[i]
+    expect numbers(line, "order") == [logbook.orders[i]; 4]
+    for at, shown in numbers(line, "sun_wm2") { expect logbook.allows(i, at, shown) }
 
     reasons = reading(line, "why").split(',').map(reason => copy reason)
     for at, focus in numbers(line, "focus") {
-      if log.is_wind_high() {
+      if logbook.is_wind_high() {
         expect (focus, reasons[at]) == (0, "wind")
       } else if number(line, "flow_kgs") < 2_000 {
         expect (focus, reasons[at]) == (0, "flow")
       } else {
-        expect focus <= log.orders[i]
-        expect reasons[at] == if focus == log.orders[i] { "order" } else { "heat" }
+        expect focus <= logbook.orders[i]
+        expect reasons[at] == if focus == logbook.orders[i] { "order" } else { "heat" }
       }
     }
   }
 }
 
-fn expect_sunniest_served(plant: Plant, log: Logbook) {
+fn expect_sunniest_served(plant: Plant, logbook: Logbook) {
   lines = answer(plant, :loops(:all)).lines()[1..]
   flows = lines.map(line => number(line, "flow_kgs"))
   usable = lines.map(line => watts(numbers(line, "sun_wm2"), numbers(line, "order")))
-  open = [0, 1, 2].filter(i => 120 * log.valves[i] >= 2_000)
+  open = [0, 1, 2].filter(i => 120 * logbook.valves[i] >= 2_000)
   working = open.filter(i => usable[i] > 0)
 
   // No report shows what a loop wants, so this alone is asked of the plant.
-  wants = plant.field.loops.map(each => each.wanted_flow(log.is_wind_high()))
-  left = max(330 * log.pump - working.sum(i => wants[i]), 0)
+  wants = plant.field.loops.map(each => each.wanted_flow(logbook.is_wind_high()))
+  left = max(330 * logbook.pump - working.sum(i => wants[i]), 0)
   expect [0, 1, 2].filter(i => not working.has(i)).sum(i => flows[i]) <= left
 
   served = open.filter(i => flows[i] >= 2_000)
   expect served.size
-    == min(working.size, 330 * log.pump / 2_000) + min(open.size - working.size, left / 2_000)
+    == min(working.size, 330 * logbook.pump / 2_000) + min(open.size - working.size, left / 2_000)
   for dry in open.filter(i => not served.has(i)) {
     expect served.all(i => (-usable[i], i) < (-usable[dry], dry))
   }
 }
 
 // The next second has to collect just what LOOPS says that the mirrors are aimed for.
-fn expect_aimed_as_shown(plant: Plant, log: Logbook) {
+fn expect_aimed_as_shown(plant: Plant, logbook: Logbook) {
   lines = answer(plant, :loops(:all)).lines()[1..]
   var later = copy plant
   later.tick()
   (before, after) = (answer(plant, :energy), answer(later, :energy))
   expect gain(before, after, "sunshine") - gain(before, after, "spilled")
     == lines.sum(line => watts(numbers(line, "sun_wm2"), numbers(line, "focus")))
-  expect gain(before, after, "delivered") + gain(before, after, "unmet") == 1_000 * log.demand
+  expect gain(before, after, "delivered") + gain(before, after, "unmet") == 1_000 * logbook.demand
 }
 
 fn expect_honest_energy(before: Str, after: Str) {
@@ -211,14 +218,14 @@ fn expect_honest_energy(before: Str, after: Str) {
 }
 
 // Each percent of three loops' salt stores 675 MJ.
-fn expect_floor_kept(before: Str, after: Str, log: Logbook) {
+fn expect_floor_kept(before: Str, after: Str, logbook: Logbook) {
   expect joules(after, "stored") + gain(before, after, "protection")
-    >= min(joules(before, "stored"), 675_000_000 * log.floor)
+    >= min(joules(before, "stored"), 675_000_000 * logbook.floor)
 }
 
 // In the next second, the tanks have to give all that they may, and all else has to go as it would
 // with the floor at 10.
-fn expect_only_draining_limited(plant: Plant, log: Logbook) {
+fn expect_only_draining_limited(plant: Plant, logbook: Logbook) {
   var floored = copy plant, usual = copy plant
   send(edit usual, "FLOOR 10")
   floored.tick()
@@ -227,8 +234,8 @@ fn expect_only_draining_limited(plant: Plant, log: Logbook) {
   usually = answer(usual, :energy)
 
   from_oil = gain(before, usually, "delivered") - gain(before, usually, "drained")
-  above = max(joules(before, "stored") - 675_000_000 * max(log.floor, 10), 0)
-  drained = min(1_000 * log.demand - from_oil, min(above, 4_500_000))
+  above = max(joules(before, "stored") - 675_000_000 * max(logbook.floor, 10), 0)
+  drained = min(1_000 * logbook.demand - from_oil, min(above, 4_500_000))
   expect gain(before, after, "drained") == drained
   expect gain(before, after, "delivered") == from_oil + drained
   for name in ["charged", "protection", "heater", "spilled", "oil", "reserve"] {
@@ -253,17 +260,17 @@ test "whatever the engineers do, the reports keep the rules" (
   actions: List<Action>,
 ) {
   var plant = if is_warm { copy warm_plant } else { Plant.new(3) }
-  var log = if is_warm { Logbook { sun: [[1_000; 4]; 3], seconds: 540 } } else { Logbook {} }
+  var logbook = if is_warm { Logbook { sun: [[1_000; 4]; 3], seconds: 540 } } else { Logbook {} }
   for action in actions.first_items(100) {
     before = answer(plant, :energy)
     send(edit plant, request_for(action))
-    log.note(action)
-    expect_as_logged(plant, log)
+    logbook.note(action)
+    expect_as_logged(plant, logbook)
     expect_safe_loops(plant)
-    expect_sunniest_served(plant, log)
-    expect_aimed_as_shown(plant, log)
+    expect_sunniest_served(plant, logbook)
+    expect_aimed_as_shown(plant, logbook)
     expect_honest_energy(before, answer(plant, :energy))
-    expect_floor_kept(before, answer(plant, :energy), log)
-    expect_only_draining_limited(plant, log)
+    expect_floor_kept(before, answer(plant, :energy), logbook)
+    expect_only_draining_limited(plant, logbook)
   }
 }
