@@ -116,7 +116,7 @@ fn watts(sunshine: [Int], focuses: [Int]) -> Int {
 
 fn send(edit plant: Plant, request: Str) {
   match protocol.parse(request) {
-    :order(order) => control.obey(edit plant, order)
+    :now(:order(order)) => control.obey(edit plant, order)
     :step(seconds) => for _ in 0..seconds { plant.tick() }
     else => panic("only orders and steps are generated")
   }

@@ -26,7 +26,7 @@ claim never uses Plant.set_wind except [control.obey]
 claim never uses control.obey except [Site.obey, site.carry_out]
 
 claim before Site.obey(_, order) inside talk.respond {
-  last protocol.parse returned request and request == :order(order)
+  last protocol.parse returned request and request == :now(:order(order))
 }
 
 // **Bookings.** Nothing is booked or cancelled, except just as a request that was read asks.

@@ -13,8 +13,7 @@ import ./units { LoopCount, Percent }
 import ./wind
 
 pub type Request =
-  | poll(Poll)
-  | order(Order)
+  | now(Bookable)
   | step(Seconds)
   | book(Timed)
   | cancel(Id)
@@ -22,7 +21,7 @@ pub type Request =
   | plan(Id)
   | log(EntryNumber)
 
-// A request that can be booked for later.
+// A request to the plant itself, which may be for now or booked for later.
 pub type Bookable = poll(Poll) | order(Order)
 
 // What a client asks to have booked.
@@ -52,54 +51,70 @@ pub type Refusal =
 pub fn parse(line: [u8]) -> Request {
   text = line.utf8_lossy().upper_ascii()
   words = text.words().list()
-  if words[..] is ["AT", ..] { :book(timed(words[1..])) } else { untimed(words) }
+  if words.is_empty() { fail Refusal.unknown }
+  (command, arguments) = (words[0], words[1..])
+  match command {
+    "AT" => :book(timed(arguments))
+    "STEP" => :step(Seconds.of(number(one(arguments))) else fail Refusal.bad)
+    "CANCEL" => if arguments is ["ALL"] { :cancel_all } else { :cancel(id(one(arguments))) }
+    "PLAN" => :plan(id(optional(arguments) else "1"))
+    "LOG" => :log(EntryNumber.of(number(optional(arguments) else "1")) else fail Refusal.bad)
+    else => :now(poll_or_order(command, arguments) else fail Refusal.unknown)
+  }
 }
 
-fn untimed(words: [Str]) -> Request {
-  match words {
-    ["STATUS"] => :poll(:status)
-    ["ENERGY"] => :poll(:energy)
-    ["LOOPS"] => :poll(:loops(:all))
-    ["LOOPS", which] => :poll(:loops(loops(which)))
-    ["SUN", which, amount] => {
+// Returns none if the command is neither.
+fn poll_or_order(command: Str, arguments: [Str]) -> Bookable? {
+  match command {
+    "STATUS" => bare(:poll(:status), arguments)
+    "ENERGY" => bare(:poll(:energy), arguments)
+    "LOOPS" => :poll(:loops(loops(optional(arguments) else "ALL")))
+    "SUN" => {
+      [which, amount] = arguments else fail Refusal.args
       (selection, at) = mirrors(which)
       sunshine = Sunshine.of(number(amount)) else fail Refusal.bad
       :order(:adjust(selection, :sunshine(at, sunshine)))
     }
-    ["WIND", speed] => :order(:wind(wind.Speed.of(number(speed)) else fail Refusal.bad))
-    ["CLOUD", shade, width, seconds] => :order(:cloud(Cloud {
-      shade: percent(shade),
-      width: LoopCount.of(number(width)) else fail Refusal.bad,
-      seconds_per_loop: SecondsPerLoop.of(number(seconds)) else fail Refusal.bad,
-    }))
-    ["CLEAR"] => :order(:clear)
-    ["DEMAND", kw] => :order(:demand(Demand.of(number(kw)) else fail Refusal.bad))
-    ["FLOOR", level] => :order(:floor(percent(level)))
-    ["TRACK", which] => track(which, 100)
-    ["TRACK", which, focus] => track(which, percent(focus))
-    ["STOW", which] => track(which, 0)
-    ["VALVE", which, opening] => :order(:adjust(loops(which), :valve(percent(opening))))
-    ["PUMP", available] => :order(:pump(percent(available)))
-    ["PACE", pace] => :order(:pace(Pace.of(number(pace)) else fail Refusal.bad))
-    ["STEP", seconds] => :step(Seconds.of(number(seconds)) else fail Refusal.bad)
-    ["CANCEL", "ALL"] => :cancel_all
-    ["CANCEL", which] => :cancel(id(which))
-    ["PLAN"] => :plan(1)
-    ["PLAN", first] => :plan(id(first))
-    ["LOG"] => :log(1)
-    ["LOG", first] => :log(EntryNumber.of(number(first)) else fail Refusal.bad)
-    [word, ..] if is_command(word) => fail Refusal.args
-    else => fail Refusal.unknown
+    "WIND" => :order(:wind(wind.Speed.of(number(one(arguments))) else fail Refusal.bad))
+    "CLOUD" => {
+      [shade, width, seconds] = arguments else fail Refusal.args
+      :order(:cloud(Cloud {
+        shade: percent(shade),
+        width: LoopCount.of(number(width)) else fail Refusal.bad,
+        seconds_per_loop: SecondsPerLoop.of(number(seconds)) else fail Refusal.bad,
+      }))
+    }
+    "CLEAR" => bare(:order(:clear), arguments)
+    "DEMAND" => :order(:demand(Demand.of(number(one(arguments))) else fail Refusal.bad))
+    "FLOOR" => :order(:floor(percent(one(arguments))))
+    "TRACK" => match arguments {
+      [which] => track(which, 100)
+      [which, focus] => track(which, percent(focus))
+      else => fail Refusal.args
+    }
+    "STOW" => track(one(arguments), 0)
+    "VALVE" => {
+      [which, opening] = arguments else fail Refusal.args
+      :order(:adjust(loops(which), :valve(percent(opening))))
+    }
+    "PUMP" => :order(:pump(percent(one(arguments))))
+    "PACE" => :order(:pace(Pace.of(number(one(arguments))) else fail Refusal.bad))
+    else => none
   }
 }
 
-fn is_command(word: Str) -> Bool {
-  is_always_bookable(word) or word is "LOOPS" | "STEP" | "CANCEL" | "PLAN" | "LOG"
+// For a command that takes no arguments.
+fn bare(request: Bookable, arguments: [Str]) -> Bookable {
+  if arguments.is_empty() { request } else { fail Refusal.args }
 }
 
-fn is_always_bookable(word: Str) -> Bool {
-  word is "STATUS" | "ENERGY" | "SUN" | "WIND" | "DEMAND" | "TRACK" | "STOW" | "VALVE" | "PUMP"
-    | "CLOUD" | "CLEAR" | "PACE" | "FLOOR"
+// The argument of a command that takes exactly one.
+fn one(arguments: [Str]) -> Str { optional(arguments) else fail Refusal.args }
+
+// The argument of a command that takes one or none.
+fn optional(arguments: [Str]) -> Str? {
+  if arguments.size > 1 { fail Refusal.args }
+  if arguments is [word] { word } else { none }
 }
 
 // Reads the words after AT.
@@ -110,7 +125,7 @@ fn timed(words: [Str]) -> Timed {
   Timed {
     time: time(words[0]),
     interval: if repeats { Interval.of(number(words[2])) else fail Refusal.bad } else { none },
-    request: bookable(words[start..]),
+    request: bookable(words[start], words[start + 1..]),
     wording: words[start..].join(" "),
   }
 }
@@ -122,19 +137,17 @@ fn time(word: Str) -> Time {
 }
 
 // What can't be booked is refused for that, whatever else is wrong with it.
-fn bookable(words: [Str]) -> Bookable {
-  match words {
-    ["LOOPS", which] => :poll(:loops(:span(index(which), index(which))))
-    [word, ..] if is_always_bookable(word) => match untimed(words) {
-      :poll(poll) => :poll(poll)
-      :order(order) => :order(order)
-      else => panic("only polls and orders are bookable")
-    }
-    else => fail Refusal.bad
+fn bookable(command: Str, arguments: [Str]) -> Bookable {
+  // A log entry is one line, so it has room for just one loop.
+  if command == "LOOPS" {
+    [which] = arguments else fail Refusal.bad
+    return :poll(:loops(:span(index(which), index(which))))
   }
+
+  poll_or_order(command, arguments) else fail Refusal.bad
 }
 
-fn track(which: Str, focus: Percent) -> Request {
+fn track(which: Str, focus: Percent) -> Bookable {
   (selection, at) = mirrors(which)
   :order(:adjust(selection, :order(at, focus)))
 }

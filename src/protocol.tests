@@ -32,6 +32,7 @@ test "every command with too many words is refused for its arguments" {
 }
 
 expect parse([0xff]) fails Refusal.unknown
+expect parse("") fails Refusal.unknown
 
 test "a booking holds the request that its words make alone" {
   orders =
@@ -40,10 +41,7 @@ test "a booking holds the request that its words make alone" {
   for line in "{orders},FLOOR 8,STATUS,ENERGY,LOOPS 2".split(',') {
     :book(booked) = parse("AT 5 {repeat} {line}") else panic("a booking")
     expect booked.wording == line.upper_ascii()
-    expect parse(line) == match booked.request {
-      :poll(poll) => Request.poll(poll)
-      :order(order) => Request.order(order)
-    }
+    expect parse(line) == :now(booked.request)
   }
 }
 

@@ -138,8 +138,8 @@ data Reminder { id: Int, time: Int, interval: Int, line: Text }
 
 fn Engineer.send(edit self, line: Str) -> Text {
   match protocol.parse(line) {
-    :poll(poll) => control.answer(@plant, poll).trim_prefix("OK 1\n")
-    :order(order) => {
+    :now(:poll(poll)) => control.answer(@plant, poll).trim_prefix("OK 1\n")
+    :now(:order(order)) => {
       control.obey(edit @plant, order) catch _ { return "ERR overcast" }
       "OK"
     }
@@ -194,7 +194,7 @@ fn Engineer.act(edit self, action: Action) {
 
 fn act_on_the_site(action: Action) {
   match action {
-    :by_hand(line) => if protocol.parse(lines[line]) is :order(order) {
+    :by_hand(line) => if protocol.parse(lines[line]) is :now(:order(order)) {
       shared_state.change(Shared, (site, _) => site.obey(order))
     }
     :book(line, delay, interval, is_relative) => {

@@ -51,11 +51,11 @@ pub fn handle_connection(edit connection: listener.Connection) {
 fn respond(edit connection: listener.Connection, line: [u8]) -> Text {
   // **Orders.** An order is only answered OK once it has been obeyed, just as it was read.
   claim if succeeds {
-    after protocol.parse(_) returned :order(_) { Site.obey returned _ }
+    after protocol.parse(_) returned :now(:order(_)) { Site.obey returned _ }
   }
 
   claim before Site.obey(_, order) {
-    last protocol.parse returned request and request == :order(order)
+    last protocol.parse returned request and request == :now(:order(order))
   }
 
   // **Bookings.** The same goes for booking and cancelling.
@@ -72,8 +72,8 @@ fn respond(edit connection: listener.Connection, line: [u8]) -> Text {
   }
 
   match protocol.parse(line) {
-    :poll(poll) => shared_state.read(Shared, site => answer(site.plant, poll))
-    :order(order) => {
+    :now(:poll(poll)) => shared_state.read(Shared, site => answer(site.plant, poll))
+    :now(:order(order)) => {
       shared_state.change(Shared, (site, _) => site.obey(order))
       "OK"
     }
