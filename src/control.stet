@@ -40,19 +40,16 @@ pub fn perform(edit plant: Plant, request: Bookable) -> Text {
   }
 
   match request {
-    :poll(poll) => {
-      reply = answer(plant, poll) catch NoSuchLoop(_) { panic("a booking's loops are there") }
-      reply.cut('\n').1 else reply
-    }
+    :poll(:loops(selection)) => report.loop_lines(plant, selection).join("\n")
+    :poll(poll) => answer(plant, poll)
     :order(order) => {
-      obey(edit plant, order) catch e {
-        match e {
-          TooManyClouds(_) => return "ERR overcast"
-          NoSuchLoop(_) => panic("a booking's loops are there")
-        }
-      }
-
+      obey(edit plant, order)
       "OK"
+    }
+  } catch e {
+    match e {
+      TooManyClouds(_) => report.overcast
+      NoSuchLoop(_) => panic("a booking's loops are there")
     }
   }
 }

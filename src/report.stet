@@ -9,6 +9,9 @@ import ./plant { Plant }
 
 const lines_per_page = 500
 
+// This is the only refusal that a booking can meet as it's carried out, so the log has it too.
+pub const overcast = "ERR overcast"
+
 // The powers are those of the last second, and the rest is as it stands now.
 pub fn status(plant: Plant) -> Text {
   flows = plant.flows()
@@ -60,6 +63,13 @@ pub fn energy(plant: Plant) -> Text {
 }
 
 pub fn loops(plant: Plant, selection: Selection) -> Text {
+  lines = loop_lines(plant, selection)
+  var reply = "OK {lines.size}"
+  for line in lines { reply.add("\n{line}") }
+  reply
+}
+
+pub fn loop_lines(plant: Plant, selection: Selection) -> List<Text> {
   // **Wind** and **flow.** Each aim that's shown is worked out as the next second's will be: from
   // whether the wind is high, which its speed alone doesn't say, and from that loop's own flow.
   claim before HeatLoop.aim(shown, _, flow, is_wind_high) {
@@ -69,18 +79,19 @@ pub fn loops(plant: Plant, selection: Selection) -> Text {
 
   (start, end) = plant.field.bounds(selection)
   flows = plant.flows()
-  var reply = "OK {end - start}"
+  var lines = List<Text>()
   for i in start..end {
-    reply.add("\nloop={i + 1} {one_loop(plant.field.loops[i], flows[i], plant.wind.is_high)}")
+    lines.push(one_loop(i + 1, plant.field.loops[i], flows[i], plant.wind.is_high))
   }
 
-  reply
+  lines
 }
 
-fn one_loop(shown: HeatLoop, flow: Flow, is_wind_high: Bool) -> Text {
+fn one_loop(number: Int, shown: HeatLoop, flow: Flow, is_wind_high: Bool) -> Text {
   claim before HeatLoop.aim(aimed, _, given, _) { aimed == shown and given == flow }
 
   [
+    "loop={number}",
     "valve={shown.valve}",
     "flow_kgs={fixed(flow, 3)}",
     "oil_c={by_mirror(at => celsius(shown.pipe.leaving(at)))}",

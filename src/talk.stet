@@ -36,7 +36,7 @@ pub fn handle_connection(edit connection: listener.Connection) {
         Refusal(:unknown) => return connection.send("ERR unknown\n")
         Refusal(refusal) => "ERR {refusal.name}"
         NoSuchLoop(_) | NoSuchBooking(_) => "ERR missing"
-        TooManyClouds(_) => "ERR overcast"
+        TooManyClouds(_) => report.overcast
         Past(_) => "ERR past"
         Crowded(_) => "ERR crowded"
         Stopping(_) => return connection.send("ERR stopping\n")
