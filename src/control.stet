@@ -40,7 +40,7 @@ pub fn perform(edit plant: Plant, request: Bookable) -> Text {
   }
 
   match request {
-    :poll(:loops(selection)) => report.loop_lines(plant, selection).join("\n")
+    :poll(:loops(selection)) => report.loop_lines(plant, selection)
     :poll(poll) => answer(plant, poll)
     :order(order) => {
       obey(edit plant, order)

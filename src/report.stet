@@ -63,13 +63,12 @@ pub fn energy(plant: Plant) -> Text {
 }
 
 pub fn loops(plant: Plant, selection: Selection) -> Text {
-  lines = loop_lines(plant, selection)
-  var reply = "OK {lines.size}"
-  for line in lines { reply.add("\n{line}") }
-  reply
+  (start, end) = plant.field.bounds(selection)
+  "OK {end - start}\n{loop_lines(plant, selection)}"
 }
 
-pub fn loop_lines(plant: Plant, selection: Selection) -> List<Text> {
+// A line for each of the selected loops, without the count.
+pub fn loop_lines(plant: Plant, selection: Selection) -> Text {
   // **Wind** and **flow.** Each aim that's shown is worked out as the next second's will be: from
   // whether the wind is high, which its speed alone doesn't say, and from that loop's own flow.
   claim before HeatLoop.aim(shown, _, flow, is_wind_high) {
@@ -79,19 +78,19 @@ pub fn loop_lines(plant: Plant, selection: Selection) -> List<Text> {
 
   (start, end) = plant.field.bounds(selection)
   flows = plant.flows()
-  var lines = List<Text>()
+  var lines = ""
   for i in start..end {
-    lines.push(one_loop(i + 1, plant.field.loops[i], flows[i], plant.wind.is_high))
+    if i > start { lines.add("\n") }
+    lines.add("loop={i + 1} {one_loop(plant.field.loops[i], flows[i], plant.wind.is_high)}")
   }
 
   lines
 }
 
-fn one_loop(number: Int, shown: HeatLoop, flow: Flow, is_wind_high: Bool) -> Text {
+fn one_loop(shown: HeatLoop, flow: Flow, is_wind_high: Bool) -> Text {
   claim before HeatLoop.aim(aimed, _, given, _) { aimed == shown and given == flow }
 
   [
-    "loop={number}",
     "valve={shown.valve}",
     "flow_kgs={fixed(flow, 3)}",
     "oil_c={by_mirror(at => celsius(shown.pipe.leaving(at)))}",
@@ -127,9 +126,9 @@ pub fn log(events: EventLog, first: EntryNumber) -> Text {
 }
 
 fn by_mirror(reading: fn(Position) -> Text) -> Text {
-  var readings = List<Text>()
-  for at in 0..mirror_count { readings.push(reading(at)) }
-  readings.join(",")
+  var readings = reading(0)
+  for at in 1..mirror_count { readings.add(",{reading(at)}") }
+  readings
 }
 
 fn celsius(heat: Heat) -> Text { fixed(oil.temperature(heat), 1) }
