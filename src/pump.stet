@@ -22,35 +22,53 @@ pub fn divide(supply: Size, wants: [Flow], sunshine: [Size]) -> List<Flow> {
   // While a working loop is short, the idle ones get nothing. It only goes without a safe flow if
   // the pump couldn't give one to one more loop.
   claim every i in 0..wants.size {
-    if is_working(wants[i], sunshine[i]) and result[i] < wants[i] {
+    if group_of(wants[i], sunshine[i]) is :working and result[i] < wants[i] {
       (result[i] >= 2_000 or supply < 2_000 * (result.count(flow => flow >= 2_000) + 1))
-        and every j in 0..wants.size { is_working(wants[j], sunshine[j]) or result[j] == 0 }
+        and every j in 0..wants.size {
+          group_of(wants[j], sunshine[j]) is :working or result[j] == 0
+        }
     }
   }
 
-  if wants.sum(want => i128(want)) <= supply { return copy wants }
+  // This shortcut is for speed, since the pump is seldom short.
+  if total(wants) <= supply { return copy wants }
 
-  working = List<Flow>.filled_by(wants.size, i => if is_working(wants[i], sunshine[i]) {
-    wants[i]
+  // The flow runs out in just one of the groups, so only that one is rationed.
+  var flows = wants_of(:working, wants, sunshine)
+  left = supply - total(flows)
+  if left <= 0 {
+    flows = ration(supply, flows, sunshine)
   } else {
-    0
-  })
+    idle_flows = ration(Int(left), wants_of(:idle, wants, sunshine), sunshine)
+    for i, flow in idle_flows { flows[i] += flow }
+    proof trickles_are_within(flows, idle_flows.map(flow => trickle(flow)))
+  }
 
-  left = supply - working.sum(want => i128(want))
-  if left <= 0 { return ration(supply, working, sunshine) }
-
-  idle = ration(Int(left), List<Flow>.filled_by(wants.size, i => wants[i] - working[i]), sunshine)
-  flows = List<Flow>.filled_by(wants.size, i => working[i] + idle[i])
-  proof trickles_are_within(flows, idle.map(flow => trickle(flow)))
   flows
 }
 
-// A loop only wants less than the safe flow if its valve won't pass that much.
-fn is_working(want: Flow, sunshine: Size) -> Bool { want >= oil.safe_flow and sunshine > 0 }
+fn total(flows: [Flow]) -> i128 { flows.sum(flow => i128(flow)) }
 
-// A loop with less than the safe flow collects nothing, so an even cut could darken the whole
-// field. Instead, as many loops as possible get the safe flow first, starting with the sunniest.
-// The rest is shared by what each still wants.
+type Group = working | idle
+
+// A loop only wants less than the safe flow if its valve won't pass that much.
+fn group_of(want: Flow, sunshine: Size) -> Group {
+  if want >= oil.safe_flow and sunshine > 0 { :working } else { :idle }
+}
+
+// The other group's loops are put down as wanting nothing. That leaves them out of the rationing,
+// while every loop keeps its index.
+fn wants_of(group: Group, wants: [Flow], sunshine: [Size]) -> List<Flow> {
+  require sunshine.size == wants.size
+
+  List<Flow>.filled_by(wants.size, i => {
+    if group_of(wants[i], sunshine[i]) == group { wants[i] } else { 0 }
+  })
+}
+
+// Divides a supply among one group's loops. One with less than the safe flow collects nothing, so
+// an even cut could darken them all. Instead, as many as possible get the safe flow first, starting
+// with the sunniest. The rest is shared by what each still wants.
 fn ration(supply: Size, wants: [Flow], sunshine: [Size]) -> List<Flow> {
   require sunshine.size == wants.size
   claim result.size == wants.size
@@ -63,8 +81,10 @@ fn ration(supply: Size, wants: [Flow], sunshine: [Size]) -> List<Flow> {
 
   var flows = List<Flow>.filled(wants.size, 0), left = supply
 
-  // Wants mustn't break a tie. Flow changes what a loop wants, so the loops would keep swapping.
-  queue = List.filled_by(wants.size, i => i).sorted_by(i => (-sunshine[i], i))
+  // The sort is stable, so a tie goes to the lower number. Wants mustn't break it, since flow
+  // changes what a loop wants, and the loops would keep swapping.
+  var queue = List.filled_by(wants.size, i => i)
+  queue.sort_by_int(i => -sunshine[i])
   for place, i in queue {
     invariant flows.size == wants.size and left + flows.sum() == supply
     invariant every j in 0..wants.size {
@@ -81,8 +101,8 @@ fn ration(supply: Size, wants: [Flow], sunshine: [Size]) -> List<Flow> {
       }
     }
 
-    if flows[i] + oil.safe_flow <= wants[i] and left >= oil.safe_flow {
-      flows[i] += oil.safe_flow
+    if wants[i] >= oil.safe_flow and left >= oil.safe_flow {
+      flows[i] = oil.safe_flow
       left -= oil.safe_flow
     }
   }
@@ -93,11 +113,13 @@ fn ration(supply: Size, wants: [Flow], sunshine: [Size]) -> List<Flow> {
     if flows[i] < 2_000 <= wants[i] { left < 2_000 }
   }
 
-  extras = share(left, List.filled_by(wants.size, i => u32(wants[i] - flows[i])))
+  still_wanted = List.filled_by(wants.size, i => u32(wants[i] - flows[i]))
+  prove still_wanted.sum() == wants.sum() - flows.sum()
+  extras = share(left, still_wanted)
   prove every i in 0..wants.size { extras[i] <= left }
-  rations = List<Flow>.filled_by(wants.size, i => flows[i] + extras[i])
-  proof trickles_are_within(rations, extras.map(extra => Int(extra)))
-  rations
+  for i, extra in extras { flows[i] += extra }
+  proof trickles_are_within(flows, extras.map(extra => Int(extra)))
+  flows
 }
 
 // Whether a loop that could use a safe flow only goes without if all the trickles wouldn't make
