@@ -1,6 +1,7 @@
 // Decides where each second's heat goes: to steam, into the tanks, or back around the field.
 must only panic explicitly
 
+import ./figures
 import ./salt { Tanks }
 import ./units { Percent }
 
@@ -21,56 +22,15 @@ pub data Dispatch { oil_to_steam: u32, oil_to_salt: u32, salt_to_steam: u32 }
 //
 // Only refilling may take more than the mixed oil offers, or cool loops could starve the reserve.
 pub fn dispatch(edit tanks: Tanks, offer: Offer, demand: Demand, floor: Percent) -> Dispatch {
-  spec steam = result.oil_to_steam + result.salt_to_steam
-  spec floor_grams = 1_800_000 * floor * (old tanks).loops
-  spec missing_kj = max(18_000_000 * (old tanks).loops - (old tanks).hot_grams, 0) / 8
-  spec due_refill = min(missing_kj, min(Int(offer.chargeable_kj), 1_500 * (old tanks).loops))
+  claim result.is_carried_out(old tanks, tanks)
+  claim result.refills_first(old tanks, offer)
+  claim result.makes_all_the_steam_it_may(tanks, offer, demand, floor)
+  claim result.stores_the_surplus(tanks, offer, demand)
 
-  claim tanks.loops == old tanks.loops
-  claim tanks.stored_kj() == old tanks.stored_kj() + result.oil_to_salt - result.salt_to_steam
-  claim tanks.hot_grams == old tanks.hot_grams + 8 * (result.oil_to_salt - result.salt_to_steam)
-  claim steam <= demand
-  claim result.oil_to_salt == 0 or result.salt_to_steam == 0
-  claim result.oil_to_salt <= offer.chargeable_kj
-
-  // **Reserve.** Whatever the demand and the floor, steam neither dips into the reserve nor lowers
-  // a short one.
-  claim tanks.hot_grams >= min(old tanks.hot_grams, 18_000_000 * tanks.loops)
-
-  // **Floor.** Steam neither takes the hot tank below it, nor lowers one that's already below it.
-  claim tanks.hot_grams >= min(old tanks.hot_grams, floor_grams)
-
-  // However high it is, it never puts charging ahead of steam. Only the reserve does.
-  claim if steam < demand and result.oil_to_salt > 0 { tanks.hot_grams <= 18_000_000 * tanks.loops }
-
-  // A short reserve is refilled before any steam is made, as far as the oil and the exchanger
-  // allow.
-  claim if steam > 0 and tanks.hot_grams < 18_000_000 * tanks.loops {
-    result.oil_to_salt == min(Int(offer.chargeable_kj), 1_500 * tanks.loops)
-  }
-
-  // It's refilled by the hot loops, however little the mixed oil has to give. Steam and further
-  // charging only get what that leaves of the mixed oil's heat.
-  claim result.oil_to_salt >= due_refill
-  claim result.oil_to_steam + result.oil_to_salt <= max(Int(offer.kj), due_refill)
-
-  claim max(result.oil_to_salt, result.salt_to_steam) <= 1_500 * tanks.loops
-
-  // Steam only goes short once the oil is spent, and the tanks are giving all that they may.
-  claim if steam < demand {
-    result.oil_to_steam + result.oil_to_salt >= offer.kj
-      and (tanks.hot_grams <= max(18_000_000 * tanks.loops, floor_grams)
-        or result.salt_to_steam == 1_500 * tanks.loops)
-  }
-
-  // Stored heat is only spent once the oil has no more to give.
-  claim if result.salt_to_steam > 0 { result.oil_to_steam == offer.kj }
-
-  // Hot oil only keeps its heat once the tanks are taking all that they can.
-  claim if result.oil_to_salt < offer.chargeable_kj
-      and result.oil_to_steam + result.oil_to_salt < offer.kj {
-    tanks.cold_grams == 0 or result.oil_to_salt == 1_500 * tanks.loops
-  }
+  // **Reserve** and **floor.** Steam takes the hot tank below neither, nor lowers one that's
+  // already below.
+  claim tanks.hot_grams >= min(old tanks.hot_grams, figures.reserve_grams(tanks.loops))
+  claim tanks.hot_grams >= min(old tanks.hot_grams, figures.floor_grams(floor, tanks.loops))
 
   max_charge = min(Int(offer.chargeable_kj), min(tanks.room_kj(), tanks.exchanger_kw()))
   refill = min(tanks.shortfall_kj(), max_charge)
@@ -87,4 +47,57 @@ pub fn dispatch(edit tanks: Tanks, offer: Offer, demand: Demand, floor: Percent)
     oil_to_salt: u32(oil_to_salt),
     salt_to_steam: u32(salt_to_steam),
   }
+}
+
+// **Tanks.** They gain or lose just what was decided. Heat moves one way at a time, and no faster
+// than the exchanger allows.
+spec fn Dispatch.is_carried_out(self, before: Tanks, after: Tanks) -> Bool {
+  gained_joules = figures.salt_joules(after.hot_grams - before.hot_grams)
+  after.loops == before.loops
+    and gained_joules == 1_000 * (@oil_to_salt - @salt_to_steam)
+    and (@oil_to_salt == 0 or @salt_to_steam == 0)
+    and max(@oil_to_salt, @salt_to_steam) <= figures.exchanger_kw(after.loops)
+}
+
+// **Refilling.** The hot loops refill a short reserve, however little the mixed oil has to give.
+// Steam and further charging only get what that leaves of the mixed oil's heat.
+spec fn Dispatch.refills_first(self, before: Tanks, offer: Offer) -> Bool {
+  missing_grams = max(figures.reserve_grams(before.loops) - before.hot_grams, 0)
+  most_kj = min(Int(offer.chargeable_kj), figures.exchanger_kw(before.loops))
+  due_refill = min(figures.salt_joules(missing_grams) / 1_000, most_kj)
+  @oil_to_salt >= due_refill and @oil_to_steam + @oil_to_salt <= max(Int(offer.kj), due_refill)
+}
+
+// **Steam.** It never passes the demand, and only draws on the tanks once the oil has no more to
+// give. It only goes short once the oil is spent, and the tanks are giving all that they may.
+spec fn Dispatch.makes_all_the_steam_it_may(
+  self,
+  after: Tanks,
+  offer: Offer,
+  demand: Demand,
+  floor: Percent,
+) -> Bool {
+  held_back = max(figures.reserve_grams(after.loops), figures.floor_grams(floor, after.loops))
+  tanks_give_all =
+    after.hot_grams <= held_back or @salt_to_steam == figures.exchanger_kw(after.loops)
+  @steam() <= demand
+    and (@salt_to_steam == 0 or @oil_to_steam == offer.kj)
+    and if @steam() < demand { @spends_all_of(offer) and tanks_give_all }
+}
+
+// **Charging.** Only hot oil charges the tanks, and it only keeps its heat once they're taking all
+// that they can. However high the floor, only the reserve puts charging ahead of steam.
+spec fn Dispatch.stores_the_surplus(self, after: Tanks, offer: Offer, demand: Demand) -> Bool {
+  keeps_hot_oil = @oil_to_salt < offer.chargeable_kj and not @spends_all_of(offer)
+  tanks_take_all = after.cold_grams == 0 or @oil_to_salt == figures.exchanger_kw(after.loops)
+  is_ahead_of_steam = @oil_to_salt > 0 and @steam() < demand
+  @oil_to_salt <= offer.chargeable_kj
+    and (if keeps_hot_oil { tanks_take_all })
+    and if is_ahead_of_steam { after.hot_grams <= figures.reserve_grams(after.loops) }
+}
+
+spec fn Dispatch.steam(self) -> Int { @oil_to_steam + @salt_to_steam }
+
+spec fn Dispatch.spends_all_of(self, offer: Offer) -> Bool {
+  @oil_to_steam + @oil_to_salt >= offer.kj
 }

@@ -2,6 +2,7 @@
 must only panic explicitly
 
 import ./dispatch { Offer }
+import ./figures
 import ./heat_loop { Adjustment, HeatLoop }
 import ./meters { Meters, plus }
 import ./oil { Flow, Heat }
@@ -34,8 +35,8 @@ pub data Stream {
 // The heat that the stream holds above its return temperature, once it has mixed.
 pub fn Stream.offer(self) -> Offer {
   // Freeze protection only warms oil to 60 °C, and steam never cools it below 300 °C.
-  claim result.kj == 0 or @joules - 1_000 * result.kj >= 300 * 24 * @grams / 10
-  claim @joules - 1_000 * result.kj < 300 * 24 * @grams / 10 + 1_000
+  claim result.kj == 0 or @joules - 1_000 * result.kj >= figures.oil_joules(@grams, degrees: 300)
+  claim @joules - 1_000 * result.kj < figures.oil_joules(@grams, degrees: 300) + 1_000
   claim result.chargeable_kj == @chargeable_kj
 
   above_return = @joules - oil.return_joules_per_gram * Int(@grams)
@@ -113,10 +114,12 @@ pub fn Field.flows(self, is_wind_high: Bool) -> List<Flow> {
 
   // **Flow.** No loop gets more than its valve passes. Together they get all that they want, or
   // else all that the pump gives.
-  claim every i, each in @loops { result[i] <= 120 * each.valve }
+  claim every i, each in @loops { result[i] <= figures.valve_flow(each.valve) }
   claim every i, each in @loops { result[i] <= each.wanted_flow(is_wind_high) }
-  claim result.sum()
-    == min(110 * @pump * @loops.size, @loops.map(each => each.wanted_flow(is_wind_high)).sum())
+  claim result.sum() == min(
+    figures.pump_flow(@pump, @loops.size),
+    @loops.map(each => each.wanted_flow(is_wind_high)).sum(),
+  )
 
   // No idle loop gets flow while a working one has less than it wants.
   claim every i, short in @loops {
@@ -128,14 +131,14 @@ pub fn Field.flows(self, is_wind_high: Bool) -> List<Flow> {
   // A working loop only goes without 2 kg/s if the pump can't give that to one more loop.
   claim every i, dry in @loops {
     if dry.is_working() and result[i] < 2_000 {
-      110 * @pump * @loops.size < 2_000 * (result.count(flow => flow >= 2_000) + 1)
+      figures.pump_flow(@pump, @loops.size) < 2_000 * (result.count(flow => flow >= 2_000) + 1)
     }
   }
 
   // Any loop whose valve passes 2 kg/s only goes without it if all the smaller flows wouldn't add
   // up to that, and the loops that have it are sunnier, or as sunny with a lower number.
   claim every i, dry in @loops {
-    if result[i] < 2_000 <= 120 * dry.valve {
+    if result[i] < 2_000 <= figures.valve_flow(dry.valve) {
       pump.trickles(result) < 2_000 and every j, served in @loops {
         if result[j] >= 2_000 {
           served.usable_sunshine() > dry.usable_sunshine()
@@ -205,19 +208,24 @@ spec fn outflow_of_first(count: Int, loops: [HeatLoop], flows: [Flow]) -> Int {
   outflow_of_first(count - 1, loops, flows) + loops[count - 1].pipe.outflow(flows[count - 1])
 }
 
-// In joules. Oil holds 2.4 J a gram for each degree, and a cell of it 360 kJ.
+// In joules. A cell of oil holds 360 kJ for each degree.
 spec fn chargeable_of_first(count: Int, loops: [HeatLoop], flows: [Flow]) -> Int {
   if count <= 0 or count > loops.size or count > flows.size { return 0 }
   (pipe, flow) = (loops[count - 1].pipe, flows[count - 1])
   chargeable_of_first(count - 1, loops, flows)
-    + if pipe.outlet() >= 380 * 360_000 { pipe.outflow(flow) - 300 * 24 * flow / 10 } else { 0 }
+    + if pipe.outlet() >= 380 * 360_000 {
+      pipe.outflow(flow) - figures.oil_joules(flow, degrees: 300)
+    } else {
+      0
+    }
 }
 
 // The oil that `circulate` will push out of the loops.
 pub fn Field.outflow(self, flows: [Flow]) -> Stream {
   require flows.size == @loops.size
   claim result.grams == flows.sum()
-  claim result.joules - 1_000 * result.chargeable_kj >= 60 * 24 * result.grams / 10
+  claim result.joules - 1_000 * result.chargeable_kj
+    >= figures.oil_joules(result.grams, degrees: 60)
   claim result.joules == outflow_of_first(flows.size, @loops, flows)
 
   // Each loop at 380 °C or more may charge the salt with what it holds above 300 °C, and no other.
@@ -225,6 +233,8 @@ pub fn Field.outflow(self, flows: [Flow]) -> Stream {
 
   var grams = 0, joules = 0, chargeable = 0
   for i, flow in flows {
+    invariant joules - chargeable >= figures.oil_joules(grams, degrees: 60)
+
     pipe = @loops[i].pipe
     grams += flow
     joules += pipe.outflow(flow)
@@ -250,7 +260,7 @@ pub fn Field.circulate(edit self, flows: [Flow], returned: Size, edit tally: Met
 
   // **Reserve.** If the oil comes back at 60 °C or more, it does so to every loop, so that heat
   // tracing only makes up what cold cells lose.
-  claim if returned >= 60 * 24 * flows.sum() / 10 { result <= @cold_cells() }
+  claim if returned >= figures.oil_joules(flows.sum(), degrees: 60) { result <= @cold_cells() }
 
   inflows = share(returned, flows.map(flow => u32(oil.max_joules_per_gram * flow)))
 

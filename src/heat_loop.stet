@@ -1,6 +1,7 @@
 // One loop of the field: a valve, and a pipe with four mirrors along it.
 must only panic explicitly
 
+import ./figures
 import ./meters { Meters, plus }
 import ./mirror { Aim, Conditions, Sunshine }
 import ./oil { Flow }
@@ -79,13 +80,15 @@ pub fn HeatLoop.usable_sunshine(self) -> Size {
 }
 
 // Whether flow would let it collect anything, once the wind allows. The other loops are idle.
-pub spec fn HeatLoop.is_working(self) -> Bool { 120 * @valve >= 2_000 and @usable_sunshine() > 0 }
+pub spec fn HeatLoop.is_working(self) -> Bool {
+  figures.valve_flow(@valve) >= 2_000 and @usable_sunshine() > 0
+}
 
 // The flow that would bring the oil to its target in this sunshine, as far as the valve allows.
 // Even a dark loop wants the safe flow, so that its mirrors are ready when the sun comes out.
 pub fn HeatLoop.wanted_flow(self, is_wind_high: Bool) -> Flow {
-  claim result <= 120 * @valve
-  claim result >= min(120 * @valve, 2_000)
+  claim result <= figures.valve_flow(@valve)
+  claim result >= min(figures.valve_flow(@valve), 2_000)
 
   power = if is_wind_high { 0 } else { @usable_sunshine() }
 

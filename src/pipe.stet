@@ -1,6 +1,7 @@
 // Follows the heat along one loop's pipe, which passes four mirrors in turn.
 must only panic explicitly
 
+import ./figures
 import ./oil { Flow, Heat }
 
 pub const mirror_count = 4
@@ -83,7 +84,7 @@ pub fn Pipe.circulate(edit self, flow: Flow, inflow: Int) -> Upkeep {
     is_cold(@cells[i]) or @cells[i] == (old self).without_tracing(i, flow, inflow)
   }
 
-  claim if inflow >= 60 * 24 * flow / 10 { result.tracing_kj <= @cold_cells() }
+  claim if inflow >= figures.oil_joules(flow, degrees: 60) { result.tracing_kj <= @cold_cells() }
 
   var arriving = inflow, lost = 0, tracing = 0
   for i in 0..cell_count {

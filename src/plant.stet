@@ -3,6 +3,7 @@ must only panic explicitly
 
 import ./dispatch { Demand, dispatch }
 import ./field { Field, Selection, Stream }
+import ./figures
 import ./heat_loop { Adjustment }
 import ./meters { Meters, plus }
 import ./oil { Flow }
@@ -37,7 +38,7 @@ pub type Plant {
     == @total.charged - @total.drained - @total.protection
 
   // **Salt.** The tanks are sized to the field, and are never swapped for others.
-  claim @tanks.hot_grams + @tanks.cold_grams == 180_000_000 * @field.loops.size
+  claim @tanks.hot_grams + @tanks.cold_grams == figures.salt_grams(@field.loops.size)
   claim every method {
     @tanks.hot_grams + @tanks.cold_grams == old @tanks.hot_grams + old @tanks.cold_grams
   }
@@ -110,7 +111,7 @@ pub fn Plant.tick(edit self) {
   claim @last_second.protection + @last_second.heater
     <= 4_000 * @tanks.loops + 1_000 * @field.cold_cells()
   claim before Field.circulate(loops, given, returned, _) {
-    returned >= 300 * 24 * given.sum() / 10
+    returned >= figures.oil_joules(given.sum(), degrees: 300)
       or (last dispatch returned decided
         and decided.oil_to_steam == 0
         and decided.oil_to_salt <= (old @tanks).shortfall_kj()

@@ -3,6 +3,7 @@
 // Each tank stays at its own temperature, so heat is stored by moving salt from cold to hot.
 must only panic explicitly
 
+import ./figures
 import ./units { LoopCount, Percent }
 
 // Salt that's warmed from 295 °C to 378 °C takes 125 joules a gram.
@@ -22,7 +23,7 @@ pub type Tanks {
   pub readonly cold_grams: Size,
 }
   // **Salt.** Together, the tanks always hold 180 tonnes for each loop.
-  claim @hot_grams + @cold_grams == 180_000_000 * @loops
+  claim @hot_grams + @cold_grams == figures.salt_grams(@loops)
   claim every method { @loops == old @loops }
   claim @hot_grams % grams_per_kj == 0
 
@@ -68,7 +69,7 @@ pub fn Tanks.drain_for_steam(edit self, kj: Size) {
   claim @stored_kj() == old @stored_kj() - kj
 
   // **Reserve.** Steam always leaves 18 tonnes of hot salt for each loop.
-  claim if kj > 0 { @hot_grams >= 18_000_000 * @loops }
+  claim if kj > 0 { @hot_grams >= figures.reserve_grams(@loops) }
 
   @hot_grams -= kj * grams_per_kj
   @cold_grams += kj * grams_per_kj
