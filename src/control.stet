@@ -1,8 +1,8 @@
 // Answers a poll or obeys an order, whoever it came from.
-import ./field { NoSuchLoop }
 import ./plant { Plant }
 import ./protocol { Bookable, Order, Poll }
 import ./report
+import ./selection { NoSuchLoop }
 import ./sky { TooManyClouds }
 
 // Orders, by what they set. Those for clouds are left out, since clouds drift by themselves.

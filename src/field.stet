@@ -8,6 +8,7 @@ import ./meters { Meters, plus }
 import ./oil { Flow, Heat }
 import ./pipe { mirror_count }
 import ./pump
+import ./selection { Selection }
 import ./share { share }
 import ./sky { Sky }
 import ./units { LoopCount, Percent }
@@ -19,11 +20,6 @@ pub data Field {
   loops: List<HeatLoop>,
   pump: Percent = 100,  // How much of the pump's full flow is available.
 } where 1 <= loops.size <= 1_000
-
-// Some of the loops, by index. A span includes both of its ends.
-pub type Selection = all | span(first: Size, last: Size)
-
-pub data NoSuchLoop {}
 
 // The oil that leaves the loops in one second.
 pub data Stream {
@@ -59,16 +55,6 @@ pub fn Field.heat(self) -> i128 {
 // How many cells of oil are down to 60 °C.
 pub spec fn Field.cold_cells(self) -> Int { @loops.sum(each => each.pipe.cold_cells()) }
 
-// The indexes from the first of the selected loops to just past the last.
-pub fn Field.bounds(self, selection: Selection) -> (Size, Size) {
-  claim if succeeds { result.1 <= @loops.size }
-
-  match selection {
-    :all => (0, @loops.size)
-    :span(first, last) => if last < @loops.size { (first, last + 1) } else { fail NoSuchLoop {} }
-  }
-}
-
 // Whether every valve, order and sunshine is set as it is in `other`.
 pub spec fn Field.has_settings_of(self, other: Field) -> Bool {
   @loops.size == other.loops.size and every i, each in @loops {
@@ -97,7 +83,7 @@ pub fn Field.adjust(edit self, selection: Selection, adjustment: Adjustment) {
   claim fails == (selection is :span(_, last) and last >= old @loops.size)
   claim if succeeds { @is_adjusted(old self, selection, adjustment) } else { self == old self }
 
-  (start, end) = @bounds(selection)
+  (start, end) = selection.bounds(@loops.size)
   for i in start..end { @loops[i].adjust(adjustment) }
 }
 

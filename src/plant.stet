@@ -2,12 +2,13 @@
 must only panic explicitly
 
 import ./dispatch { Demand, dispatch }
-import ./field { Field, Selection, Stream }
+import ./field { Field, Stream }
 import ./figures
 import ./heat_loop { Adjustment }
 import ./meters { Meters, plus }
 import ./oil { Flow }
 import ./salt { Tanks }
+import ./selection { Selection }
 import ./sky { Cloud, Sky }
 import ./units { LoopCount, Percent }
 import ./wind { Speed, Wind }

@@ -1,12 +1,12 @@
 // Parses a line into a request. README.md lists the commands.
 import ./dispatch { Demand }
 import ./event_log { EntryNumber }
-import ./field { Selection }
 import ./heat_loop { Adjustment }
 import ./mirror { Sunshine }
 import ./pipe { Position }
 import ./plan { Id, Interval }
 import ./plant { Pace }
+import ./selection { Selection }
 import ./simulation { Seconds }
 import ./sky { Cloud, SecondsPerLoop }
 import ./units { LoopCount, Percent }

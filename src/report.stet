@@ -1,11 +1,11 @@
 // Words the answers to polls. Each reading is a name, which ends with its unit, and a value.
 import ./event_log { EntryNumber, EventLog }
-import ./field { Selection }
 import ./heat_loop { HeatLoop }
 import ./oil { Flow, Heat }
 import ./pipe { Position, mirror_count }
 import ./plan { Booking, Id, Plan }
 import ./plant { Plant }
+import ./selection { Selection }
 
 const lines_per_page = 500
 
@@ -63,7 +63,7 @@ pub fn energy(plant: Plant) -> Text {
 }
 
 pub fn loops(plant: Plant, selection: Selection) -> Text {
-  (start, end) = plant.field.bounds(selection)
+  (start, end) = selection.bounds(plant.field.loops.size)
   "OK {end - start}\n{loop_lines(plant, selection)}"
 }
 
@@ -76,7 +76,7 @@ pub fn loop_lines(plant: Plant, selection: Selection) -> Text {
       and any i, each in plant.field.loops { shown == each and flow == plant.flows()[i] }
   }
 
-  (start, end) = plant.field.bounds(selection)
+  (start, end) = selection.bounds(plant.field.loops.size)
   flows = plant.flows()
   var lines = ""
   for i in start..end {

@@ -84,7 +84,7 @@ pub fn Site.book(edit self, timed: Timed) -> Id {
 
   // The field never changes size, so a loop that's there now is there at every later time.
   if timed.request is :poll(:loops(selection)) | :order(:adjust(selection, _)) {
-    _ = @plant.field.bounds(selection)
+    _ = selection.bounds(@plant.field.loops.size)
   }
 
   now = @plant.seconds

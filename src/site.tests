@@ -1,7 +1,7 @@
-import ./field { NoSuchLoop }
 import ./plan { Crowded, Interval }
 import ./protocol { Bookable, Time }
 import ./report
+import ./selection { NoSuchLoop }
 import ./sky { Cloud }
 
 fn timed(time: Time, request: Bookable, interval: Interval? = none) -> Timed {

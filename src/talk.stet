@@ -3,10 +3,10 @@ import net
 import shared_state
 import server/listener
 import ./control { answer }
-import ./field { NoSuchLoop }
 import ./plan { Crowded, NoSuchBooking }
 import ./protocol { Refusal }
 import ./report
+import ./selection { NoSuchLoop }
 import ./simulation { Shared, Stopping }
 import ./site { Past, Site }
 import ./sky { TooManyClouds }
