@@ -1,16 +1,16 @@
 // The loops, which are fed side by side from one pump.
 must only panic explicitly
 
-import ./dispatch { Offer }
 import ./figures
 import ./heat_loop { Adjustment, HeatLoop }
 import ./meters { Meters, plus }
-import ./oil { Flow, Heat }
+import ./oil { Flow }
 import ./pipe { mirror_count }
 import ./pump
 import ./selection { Selection }
 import ./share { share }
 import ./sky { Sky }
+import ./stream
 import ./units { LoopCount, Percent }
 
 // A little less than a loop can take, so that the brightest sun calls for some balancing.
@@ -20,24 +20,6 @@ pub data Field {
   loops: List<HeatLoop>,
   pump: Percent = 100,  // How much of the pump's full flow is available.
 } where 1 <= loops.size <= 1_000
-
-// The oil that leaves the loops in one second.
-pub data Stream {
-  grams: u32,
-  joules: Size,
-  chargeable_kj: u32,  // What the hottest loops' oil holds above its return temperature.
-} where joules <= oil.max_joules_per_gram * Int(grams)
-
-// The heat that the stream holds above its return temperature, once it has mixed.
-pub fn Stream.offer(self) -> Offer {
-  // Freeze protection only warms oil to 60 °C, and steam never cools it below 300 °C.
-  claim result.kj == 0 or @joules - 1_000 * result.kj >= figures.oil_joules(@grams, degrees: 300)
-  claim @joules - 1_000 * result.kj < figures.oil_joules(@grams, degrees: 300) + 1_000
-  claim result.chargeable_kj == @chargeable_kj
-
-  above_return = @joules - oil.return_joules_per_gram * Int(@grams)
-  Offer { kj: u32(max(above_return, 0) / 1_000), chargeable_kj: @chargeable_kj }
-}
 
 pub fn Field.new(loops: LoopCount) -> Field {
   claim result.loops.size == loops
@@ -158,19 +140,6 @@ pub proof fn served_loops_stay(now: Field, later: Field, flows: [Flow], later_fl
   pump.serving_more_takes_more(later_flows, flows)
 }
 
-// The temperature of the loops' oil once it has mixed, or none if it's all standing still.
-pub fn Field.mixed_outlet(self, flows: [Flow]) -> Heat? {
-  require flows.size == @loops.size
-
-  var weighted = 0, grams = 0
-  for i, flow in flows {
-    weighted += @loops[i].pipe.outlet() * flow
-    grams += flow
-  }
-
-  if grams == 0 { none } else { weighted / grams }
-}
-
 // Gives every loop one second of sunshine.
 pub fn Field.collect(edit self, flows: [Flow], is_wind_high: Bool, edit tally: Meters) {
   require flows.size == @loops.size
@@ -189,60 +158,17 @@ pub fn Field.collect(edit self, flows: [Flow], is_wind_high: Bool, edit tally: M
   for i in 0..flows.size { @loops[i].collect(flows[i], is_wind_high, edit tally) }
 }
 
-spec fn outflow_of_first(count: Int, loops: [HeatLoop], flows: [Flow]) -> Int {
-  if count <= 0 or count > loops.size or count > flows.size { return 0 }
-  outflow_of_first(count - 1, loops, flows) + loops[count - 1].pipe.outflow(flows[count - 1])
-}
-
-// In joules. A cell of oil holds 360 kJ for each degree.
-spec fn chargeable_of_first(count: Int, loops: [HeatLoop], flows: [Flow]) -> Int {
-  if count <= 0 or count > loops.size or count > flows.size { return 0 }
-  (pipe, flow) = (loops[count - 1].pipe, flows[count - 1])
-  chargeable_of_first(count - 1, loops, flows)
-    + if pipe.outlet() >= 380 * 360_000 {
-      pipe.outflow(flow) - figures.oil_joules(flow, degrees: 300)
-    } else {
-      0
-    }
-}
-
-// The oil that `circulate` will push out of the loops.
-pub fn Field.outflow(self, flows: [Flow]) -> Stream {
-  require flows.size == @loops.size
-  claim result.grams == flows.sum()
-  claim result.joules - 1_000 * result.chargeable_kj
-    >= figures.oil_joules(result.grams, degrees: 60)
-  claim result.joules == outflow_of_first(flows.size, @loops, flows)
-
-  // Each loop at 380 °C or more may charge the salt with what it holds above 300 °C, and no other.
-  claim result.chargeable_kj == chargeable_of_first(flows.size, @loops, flows) / 1_000
-
-  var grams = 0, joules = 0, chargeable = 0
-  for i, flow in flows {
-    invariant joules - chargeable >= figures.oil_joules(grams, degrees: 60)
-
-    pipe = @loops[i].pipe
-    grams += flow
-    joules += pipe.outflow(flow)
-
-    // Cooler loops bypass the salt, or a few shaded ones would stop all the others from charging
-    // it.
-    if pipe.outlet() >= oil.charging_heat {
-      chargeable += pipe.outflow(flow) - oil.return_joules_per_gram * flow
-    }
-  }
-
-  Stream { grams: u32(grams), joules, chargeable_kj: u32(chargeable / 1_000) }
-}
-
 // Moves the oil along for one second. What left the loops comes back to them, mixed, with
 // `returned` joules. Returns the kilojoules that heat tracing took.
 pub fn Field.circulate(edit self, flows: [Flow], returned: Size, edit tally: Meters) -> u32 {
   require flows.size == @loops.size
-  require returned <= @outflow(flows).joules
+  require returned <= stream.outflow(@loops, flows).joules
   claim @loops.size == old @loops.size
   claim @heat() - old @heat()
-    == returned - (old self).outflow(flows).joules - (tally.lost - old tally.lost) + 1_000 * result
+    == returned
+      - stream.outflow(old @loops, flows).joules
+      - (tally.lost - old tally.lost)
+      + 1_000 * result
 
   // **Reserve.** If the oil comes back at 60 °C or more, it does so to every loop, so that heat
   // tracing only makes up what cold cells lose.
@@ -260,7 +186,7 @@ pub fn Field.circulate(edit self, flows: [Flow], returned: Size, edit tally: Met
   for i, flow in flows {
     invariant @loops.sum(each => each.pipe.heat()) - (old @loops).sum(each => each.pipe.heat())
       == inflows[..i].sum()
-        - outflow_of_first(i, old @loops, flows)
+        - stream.outflow_of_first(i, old @loops, flows)
         - (tally.lost - old tally.lost)
         + 1_000 * tracing_kj
     invariant if returned >= 144 * flows.sum() {

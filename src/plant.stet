@@ -2,7 +2,7 @@
 must only panic explicitly
 
 import ./dispatch { Demand, dispatch }
-import ./field { Field, Stream }
+import ./field { Field }
 import ./figures
 import ./heat_loop { Adjustment }
 import ./meters { Meters, plus }
@@ -10,6 +10,7 @@ import ./oil { Flow }
 import ./salt { Tanks }
 import ./selection { Selection }
 import ./sky { Cloud, Sky }
+import ./stream { Stream }
 import ./units { LoopCount, Percent }
 import ./wind { Speed, Wind }
 
@@ -116,7 +117,7 @@ pub fn Plant.tick(edit self) {
       or (last dispatch returned decided
         and decided.oil_to_steam == 0
         and decided.oil_to_salt <= (old @tanks).shortfall_kj()
-        and returned == loops.outflow(given).joules - 1_000 * decided.oil_to_salt)
+        and returned == stream.outflow(loops.loops, given).joules - 1_000 * decided.oil_to_salt)
   }
 
   // **Refilling.** However cool the other loops are, a short reserve gains all that the hot ones
@@ -134,7 +135,7 @@ pub fn Plant.tick(edit self) {
   // Steam and the salt are offered just what the oil has to give.
   claim before dispatch(_, offer, _, _) { last Stream.offer returned offered and offer == offered }
   claim before Field.circulate(loops, given, _, _) {
-    last Stream.offer(leaving) returned _ and leaving == loops.outflow(given)
+    last Stream.offer(leaving) returned _ and leaving == stream.outflow(loops.loops, given)
   }
 
   // The steam that's decided on is the steam that's delivered.
@@ -155,14 +156,14 @@ pub fn Plant.tick(edit self) {
   var second = Meters {}
   @field.collect(flows, @wind.is_high, edit second)
 
-  stream = @field.outflow(flows)
-  used = dispatch(edit @tanks, stream.offer(), @demand, @floor)
+  outflow = stream.outflow(@field.loops, flows)
+  used = dispatch(edit @tanks, outflow.offer(), @demand, @floor)
   second.delivered = joules(Int(used.oil_to_steam) + used.salt_to_steam)
   second.unmet = joules(@demand) - second.delivered
   second.charged = joules(used.oil_to_salt)
   second.drained = joules(used.salt_to_steam)
 
-  returned = stream.joules - 1_000 * (Int(used.oil_to_steam) + used.oil_to_salt)
+  returned = outflow.joules - 1_000 * (Int(used.oil_to_steam) + used.oil_to_salt)
   tracing_kj = @field.circulate(flows, returned, edit second)
   prevent_freezing(edit @tanks, tracing_kj, edit second)
 

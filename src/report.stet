@@ -6,6 +6,7 @@ import ./pipe { Position, mirror_count }
 import ./plan { Booking, Id, Plan }
 import ./plant { Plant }
 import ./selection { Selection }
+import ./stream
 
 const lines_per_page = 500
 
@@ -15,6 +16,7 @@ pub const overcast = "ERR overcast"
 // The powers are those of the last second, and the rest is as it stands now.
 pub fn status(plant: Plant) -> Text {
   flows = plant.flows()
+  outlet = stream.mixed_outlet(plant.field.loops, flows)
   last = plant.last_second
   [
     "OK",
@@ -25,7 +27,7 @@ pub fn status(plant: Plant) -> Text {
     "clouds={plant.sky.cloud_count()}",
     "pump={plant.field.pump}",
     "flow_kgs={fixed(flows.sum(flow => i128(flow)), 3)}",
-    "outlet_c={if plant.field.mixed_outlet(flows) is some(heat) { celsius(heat) } else { "none" }}",
+    "outlet_c={if outlet is some(heat) { celsius(heat) } else { "none" }}",
     "demand_kw={plant.demand}",
     "steam_kw={last.delivered / 1_000}",
     "charge_kw={last.charged / 1_000}",
