@@ -1,4 +1,4 @@
-// The loops, which are fed side by side from one pump.
+// The loops, which are fed side by side from one pump, and how heat moves through them all.
 must only panic explicitly
 
 import ./figures
@@ -6,15 +6,11 @@ import ./heat_loop { Adjustment, HeatLoop }
 import ./meters { Meters, plus }
 import ./oil { Flow }
 import ./pipe { mirror_count }
-import ./pump
 import ./selection { Selection }
 import ./share { share }
 import ./sky { Sky }
 import ./stream
 import ./units { LoopCount, Percent }
-
-// A little less than a loop can take, so that the brightest sun calls for some balancing.
-const pump_flow_per_loop = 11_000
 
 pub data Field {
   loops: List<HeatLoop>,
@@ -74,70 +70,6 @@ pub fn Field.shade(edit self, sky: Sky) {
   claim @loops.size == old @loops.size and @cold_cells() == old @cold_cells()
 
   for i in 0..@loops.size { @loops[i].daylight = sky.daylight(u16(i)) }
-}
-
-// Each loop's flow for the coming second.
-pub fn Field.flows(self, is_wind_high: Bool) -> List<Flow> {
-  claim result.size == @loops.size
-
-  // **Flow.** No loop gets more than its valve passes. Together they get all that they want, or
-  // else all that the pump gives.
-  claim every i, each in @loops { result[i] <= figures.valve_flow(each.valve) }
-  claim every i, each in @loops { result[i] <= each.wanted_flow(is_wind_high) }
-  claim result.sum() == min(
-    figures.pump_flow(@pump, @loops.size),
-    @loops.map(each => each.wanted_flow(is_wind_high)).sum(),
-  )
-
-  // No idle loop gets flow while a working one has less than it wants.
-  claim every i, short in @loops {
-    if short.is_working() and result[i] < short.wanted_flow(is_wind_high) {
-      every j, other in @loops { other.is_working() or result[j] == 0 }
-    }
-  }
-
-  // A working loop only goes without 2 kg/s if the pump can't give that to one more loop.
-  claim every i, dry in @loops {
-    if dry.is_working() and result[i] < 2_000 {
-      figures.pump_flow(@pump, @loops.size) < 2_000 * (result.count(flow => flow >= 2_000) + 1)
-    }
-  }
-
-  // Any loop whose valve passes 2 kg/s only goes without it if all the smaller flows wouldn't add
-  // up to that, and the loops that have it are sunnier, or as sunny with a lower number.
-  claim every i, dry in @loops {
-    if result[i] < 2_000 <= figures.valve_flow(dry.valve) {
-      pump.trickles(result) < 2_000 and every j, served in @loops {
-        if result[j] >= 2_000 {
-          served.usable_sunshine() > dry.usable_sunshine()
-            or (served.usable_sunshine() == dry.usable_sunshine() and j < i)
-        }
-      }
-    }
-  }
-
-  supply = pump_flow_per_loop / 100 * @pump * @loops.size
-  wants = @loops.map(each => each.wanted_flow(is_wind_high))
-  pump.divide(supply, wants, sunshine: @loops.map(each => each.usable_sunshine()))
-}
-
-// **Flow.** While the sunshine, orders, valves and pump stay the same, so do the working loops that
-// have 2 kg/s, whatever the oil and the wind do.
-pub proof fn served_loops_stay(now: Field, later: Field, flows: [Flow], later_flows: [Flow]) {
-  require flows == now.flows(false) or flows == now.flows(true)
-  require later_flows == later.flows(false) or later_flows == later.flows(true)
-  require later.pump == now.pump and later.loops.size == now.loops.size
-  require every i, each in now.loops {
-    later.loops[i].valve == each.valve
-      and later.loops[i].usable_sunshine() == each.usable_sunshine()
-  }
-
-  claim every i, each in now.loops {
-    if each.is_working() { (flows[i] >= 2_000) == (later_flows[i] >= 2_000) }
-  }
-
-  pump.serving_more_takes_more(flows, later_flows)
-  pump.serving_more_takes_more(later_flows, flows)
 }
 
 // Gives every loop one second of sunshine.

@@ -1,6 +1,7 @@
 // The whole plant, which is the state that all connections share.
 must only panic explicitly
 
+import ./balance
 import ./dispatch { Demand, dispatch }
 import ./field { Field }
 import ./figures
@@ -75,9 +76,9 @@ pub fn Plant.clear_sky(edit self) {
 // Each loop's flow for the coming second.
 pub fn Plant.flows(self) -> List<Flow> {
   // The claims on `tick` and on the reports rely on this, so it has a claim of its own.
-  claim result == @field.flows(@wind.is_high)
+  claim result == balance.flows(@field, @wind.is_high)
 
-  @field.flows(@wind.is_high)
+  balance.flows(@field, @wind.is_high)
 }
 
 // Simulates one second.
