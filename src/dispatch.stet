@@ -62,9 +62,8 @@ spec fn Dispatch.is_carried_out(self, before: Tanks, after: Tanks) -> Bool {
 // **Refilling.** The hot loops refill a short reserve, however little the mixed oil has to give.
 // Steam and further charging only get what that leaves of the mixed oil's heat.
 spec fn Dispatch.refills_first(self, before: Tanks, offer: Offer) -> Bool {
-  missing_grams = max(figures.reserve_grams(before.loops) - before.hot_grams, 0)
   most_kj = min(Int(offer.chargeable_kj), figures.exchanger_kw(before.loops))
-  due_refill = min(figures.salt_joules(missing_grams) / 1_000, most_kj)
+  due_refill = min(missing_kj(before), most_kj)
   @oil_to_salt >= due_refill and @oil_to_steam + @oil_to_salt <= max(Int(offer.kj), due_refill)
 }
 
@@ -96,7 +95,17 @@ spec fn Dispatch.stores_the_surplus(self, after: Tanks, offer: Offer, demand: De
     and if is_ahead_of_steam { after.hot_grams <= figures.reserve_grams(after.loops) }
 }
 
-spec fn Dispatch.steam(self) -> Int { @oil_to_steam + @salt_to_steam }
+// Whether all that was taken from the oil went to a short reserve.
+pub spec fn Dispatch.only_refills(self, before: Tanks) -> Bool {
+  @oil_to_steam == 0 and @oil_to_salt <= missing_kj(before)
+}
+
+// What the reserve lacks.
+spec fn missing_kj(tanks: Tanks) -> Int {
+  figures.salt_joules(max(figures.reserve_grams(tanks.loops) - tanks.hot_grams, 0)) / 1_000
+}
+
+pub spec fn Dispatch.steam(self) -> Int { @oil_to_steam + @salt_to_steam }
 
 spec fn Dispatch.spends_all_of(self, offer: Offer) -> Bool {
   @oil_to_steam + @oil_to_salt >= offer.kj

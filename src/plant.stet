@@ -2,7 +2,7 @@
 must only panic explicitly
 
 import ./balance
-import ./dispatch { Demand, dispatch }
+import ./dispatch { Demand, Dispatch, dispatch }
 import ./field { Field }
 import ./figures
 import ./heat_loop { Adjustment }
@@ -81,77 +81,42 @@ pub fn Plant.flows(self) -> List<Flow> {
   balance.flows(@field, @wind.is_high)
 }
 
-// Simulates one second.
+// Simulates one second. The rules that its first claims name are at the end of this file.
 pub fn Plant.tick(edit self) {
+  claim @is_a_second_after(old self)
+  claim @spared(old self, figures.reserve_grams(@tanks.loops))
+  claim @spared(old self, figures.floor_grams(old @floor, @tanks.loops))
+  claim @paid_just_for_freezing()
+  claim last Stream.offer(leaving) returned _ and @refilled(old self, leaving)
+  claim last dispatch returned decided and @made_steam_as(decided)
+
   // **Wind.** In a high wind, no sunshine reaches the oil.
   claim if old @wind.speed >= 14 or old @wind.is_high { @total.absorbed() == old @total.absorbed() }
 
   // **Flow.** The mirrors are aimed once, just as polls showed, and for the same flows that then
   // move the oil.
   claim Field.collect.calls.size == 1 and Field.circulate.calls.size == 1
-  claim before Field.collect(loops, given, is_wind_high, _) {
-    loops == old @field and given == (old self).flows() and is_wind_high == old @wind.is_high
+  claim before Field.collect(field, given, is_wind_high, _) {
+    field == old @field and given == (old self).flows() and is_wind_high == old @wind.is_high
   }
 
   claim before Field.circulate(_, given, _, _) { given == (old self).flows() }
 
-  // **Reserve.** The tanks never end up under their reserve, or further under it, by more than what
-  // freeze protection took.
-  claim @tanks.stored_kj() * 1_000 + @last_second.protection
-    >= min(old @tanks.stored_kj(), @tanks.reserve_kj()) * 1_000
-  claim @last_second.drained <= max(125 * (old @tanks.hot_grams - 18_000_000 * @tanks.loops), 0)
+  // **Dispatch.** It goes by the engineers' demand and floor, and just what the oil has to give.
+  claim before dispatch(_, _, asked, floor) { asked == old @demand and floor == old @floor }
+  claim before dispatch(_, offer, _, _) { last Stream.offer returned offered and offer == offered }
+  claim before Field.circulate(field, given, _, _) {
+    last Stream.offer(leaving) returned _ and leaving == stream.outflow(field.loops, given)
+  }
 
-  // **Floor.** The same goes for the floor, of which each percent is 1,800 kg for each loop.
-  spec floor_grams = 1_800_000 * (old @floor) * (old @tanks).loops
-  claim 125 * @tanks.hot_grams + @last_second.protection
-    >= 125 * min(old @tanks.hot_grams, floor_grams)
-  claim @last_second.drained <= max(125 * (old @tanks.hot_grams - floor_grams), 0)
-
-  // Freeze protection is no way around either. It pays for the tanks' leak of 4 kW a loop, and for
-  // at most 1 kJ to each cell of oil that's down to 60 °C. Only refilling the reserve may cool
-  // the mixed oil below 300 °C, which tracing might then have to make up.
-  claim @last_second.protection + @last_second.heater >= 4_000 * @tanks.loops
-  claim @last_second.protection + @last_second.heater
-    <= 4_000 * @tanks.loops + 1_000 * @field.cold_cells()
-  claim before Field.circulate(loops, given, returned, _) {
+  // **Cooling.** Only refilling may cool the mixed oil below 300 °C. If steam could, it might get
+  // the reserve by way of freeze protection.
+  claim before Field.circulate(field, given, returned, _) {
     returned >= figures.oil_joules(given.sum(), degrees: 300)
       or (last dispatch returned decided
-        and decided.oil_to_steam == 0
-        and decided.oil_to_salt <= (old @tanks).shortfall_kj()
-        and returned == stream.outflow(loops.loops, given).joules - 1_000 * decided.oil_to_salt)
+        and decided.only_refills(old @tanks)
+        and returned == stream.outflow(field.loops, given).joules - 1_000 * decided.oil_to_salt)
   }
-
-  // **Refilling.** However cool the other loops are, a short reserve gains all that the hot ones
-  // can give it, up to 1,500 kW a loop.
-  claim last Stream.offer(leaving) returned _
-    and @tanks.stored_kj() * 1_000 + @last_second.protection
-      >= 1_000 * min(
-        old @tanks.stored_kj() + min(Int(leaving.chargeable_kj), 1_500 * @tanks.loops),
-        @tanks.reserve_kj(),
-      )
-
-  claim @last_second.delivered + @last_second.unmet == 1_000 * @demand
-  claim before dispatch(_, _, asked, floor) { asked == old @demand and floor == old @floor }
-
-  // Steam and the salt are offered just what the oil has to give.
-  claim before dispatch(_, offer, _, _) { last Stream.offer returned offered and offer == offered }
-  claim before Field.circulate(loops, given, _, _) {
-    last Stream.offer(leaving) returned _ and leaving == stream.outflow(loops.loops, given)
-  }
-
-  // The steam that's decided on is the steam that's delivered.
-  claim last dispatch returned decided
-    and @last_second.delivered == 1_000 * (decided.oil_to_steam + decided.salt_to_steam)
-
-  claim @last_second.heater == 0 or @tanks.hot_grams == 0
-  claim @seconds == old @seconds + 1
-
-  // So what's claimed of the last second is also true of what the totals gained.
-  claim @total.is_sum(old @total, @last_second)
-
-  // Time undoes no order.
-  claim @field.has_settings_of(old @field)
-  claim @field.pump == old @field.pump and @demand == old @demand and @floor == old @floor
 
   flows = @flows()
   var second = Meters {}
@@ -185,3 +150,47 @@ fn prevent_freezing(edit tanks: Tanks, tracing_kj: u32, edit second: Meters) {
 }
 
 fn joules(kj: Size) -> meters.Joules { i128(kj) * 1_000 }
+
+// **Time.** The clock gains a second, and the totals gain its meters, so what's claimed of that
+// second is true of them too. No order is undone.
+spec fn Plant.is_a_second_after(self, before: Plant) -> Bool {
+  @seconds == before.seconds + 1
+    and @total.is_sum(before.total, @last_second)
+    and @field.has_settings_of(before.field)
+    and (@field.pump, @demand, @floor) == (before.field.pump, before.demand, before.floor)
+}
+
+// **Reserve** and **floor.** Steam got only the hot salt that was above this level. The tank didn't
+// end up under it, or further under it, by more than what freeze protection took.
+spec fn Plant.spared(self, before: Plant, level_grams: Int) -> Bool {
+  @last_second.drained <= figures.salt_joules(max(before.tanks.hot_grams - level_grams, 0))
+    and @stored_before_protection() >= figures.salt_joules(min(before.tanks.hot_grams, level_grams))
+}
+
+// **Freezing.** Protection paid for the tanks' leak, and for at most 1 kJ to each cell of oil
+// that's down to 60 °C. The backup heater only helped if the hot tank is empty.
+spec fn Plant.paid_just_for_freezing(self) -> Bool {
+  tracing = @last_second.protection + @last_second.heater - figures.leak_watts(@tanks.loops)
+  0 <= tracing <= 1_000 * @field.cold_cells()
+    and (@last_second.heater == 0 or @tanks.hot_grams == 0)
+}
+
+// **Refilling.** However cool the other loops were, a short reserve gained all that the hot ones
+// could give it through the exchanger.
+spec fn Plant.refilled(self, before: Plant, leaving: Stream) -> Bool {
+  most_kj = min(Int(leaving.chargeable_kj), figures.exchanger_kw(@tanks.loops))
+  full = figures.salt_joules(figures.reserve_grams(@tanks.loops))
+  @stored_before_protection()
+    >= min(figures.salt_joules(before.tanks.hot_grams) + 1_000 * most_kj, full)
+}
+
+// **Steam.** What was decided on was delivered, and the rest of the demand was unmet.
+spec fn Plant.made_steam_as(self, decided: Dispatch) -> Bool {
+  @last_second.delivered == 1_000 * decided.steam()
+    and @last_second.delivered + @last_second.unmet == 1_000 * @demand
+}
+
+// The joules that the hot tank would hold, had the last second needed no freeze protection.
+spec fn Plant.stored_before_protection(self) -> Int {
+  figures.salt_joules(@tanks.hot_grams) + @last_second.protection
+}
