@@ -1,5 +1,5 @@
 #!/usr/bin/env python3
-"""Runs README.md's example of sending a file of bookings, just as it's printed there."""
+"""Runs README.md's bash examples, just as they're printed there."""
 import pathlib
 import random
 import subprocess
@@ -9,18 +9,38 @@ import textwrap
 from harness import PORT, Client, server
 
 README = pathlib.Path(__file__).parent.parent / "README.md"
+BLOCKS = [
+    textwrap.dedent(block)
+    for block in README.read_text(encoding="utf-8").split("\n\n")
+    if block.startswith("    ")
+]
+
+
+def block_with(words):
+    found = [block for block in BLOCKS if words in block]
+    assert len(found) == 1, f"README.md should have one example with {words}"
+    return found[0]
+
+
+def run(example, folder=None):
+    """Returns the lines that the example printed, once it has ended by itself."""
+    script = example.replace("/7000", f"/{PORT}")
+    done = subprocess.run(["bash", "-c", script], cwd=folder, capture_output=True, timeout=120)
+    return done.stdout.decode().splitlines()
 
 
 def send_as_the_readme_shows(plan):
-    """Returns the lines that the example printed, once it has ended by itself."""
-    blocks = README.read_text(encoding="utf-8").split("\n\n")
-    examples = [block for block in blocks if block.startswith("    ") and "plan.txt" in block]
-    assert len(examples) == 1, "README.md should have one example that sends plan.txt"
-    script = textwrap.dedent(examples[0]).replace("/7000", f"/{PORT}")
     with tempfile.TemporaryDirectory() as folder:
         pathlib.Path(folder, "plan.txt").write_bytes(plan)
-        done = subprocess.run(["bash", "-c", script], cwd=folder, capture_output=True, timeout=60)
-    return done.stdout.decode().splitlines()
+        return run(block_with("plan.txt"), folder)
+
+
+def the_first_hour_and_the_unattended_day_print_what_is_shown():
+    _, options = block_with("tmp/main").split("tmp/main --listen 127.0.0.1:7000")
+    for example in [block_with("STEP 3600"), block_with("PACE 3600")]:
+        shown = BLOCKS[BLOCKS.index(example) + 1]
+        with server(*options.split()):
+            assert run(example) == shown.splitlines()
 
 
 def a_file_of_10000_bookings_is_booked_whole():
@@ -54,6 +74,7 @@ def the_example_ends_where_a_line_closes_the_connection():
         assert send_as_the_readme_shows(plan)[4_999:] == ["OK id=5000", "ERR unknown"]
 
 
+the_first_hour_and_the_unattended_day_print_what_is_shown()
 a_file_of_10000_bookings_is_booked_whole()
 every_request_in_any_file_gets_its_reply()
 the_example_ends_where_a_line_closes_the_connection()
